@@ -1,0 +1,79 @@
+// A slow, plain version of the rule for slivers, which shares no code with the real one.
+import ./plan { Plan }
+
+type Pixel = (Int, Int)
+
+fn tone_at(plan: Plan, pixel: Pixel) -> Int? {
+  (x, y) = pixel
+  if 0 <= x < plan.width and 0 <= y < plan.height {
+    Int(plan.tones[y * plan.width + x])
+  } else {
+    none
+  }
+}
+
+fn all_pixels(width: Int, height: Int) -> List<Pixel> {
+  List.filled_by(width * height, at => (at % width, at / width))
+}
+
+fn beside(pixel: Pixel) -> List<Pixel> {
+  (x, y) = pixel
+  [(x - 1, y), (x + 1, y), (x, y - 1), (x, y + 1)]
+}
+
+pub fn wide_pixels(plan: Plan, tool_width: Int) -> Set<(Int, Int)> {
+  radius = F64(tool_width) / 2.0
+  disc = all_pixels(tool_width, tool_width)
+    .filter(((x, y)) => (F64(x) + 0.5 - radius).hypot(F64(y) + 0.5 - radius) <= radius)
+
+  var wide = Set<Pixel>()
+  for (left, top) in all_pixels(plan.width, plan.height) {
+    covered = disc.map(((x, y)) => (left + x, top + y))
+    tone = tone_at(plan, covered[0]) else continue
+    if covered.all(pixel => tone_at(plan, pixel) == tone) {
+      for pixel in covered { wide.add(pixel) }
+    }
+  }
+
+  wide
+}
+
+fn thin_piece(plan: Plan, wide: Set<Pixel>, start: Pixel) -> Set<Pixel> {
+  var piece = Set<Pixel>(), waiting: List<Pixel> = [start]
+  while waiting.pop() is some(pixel) {
+    if piece.has(pixel) or wide.has(pixel) { continue }
+    if tone_at(plan, pixel) != tone_at(plan, start) { continue }
+    piece.add(pixel)
+    waiting.append(beside(pixel))
+  }
+
+  piece
+}
+
+fn border_length(plan: Plan, piece: Set<Pixel>, tone: Int) -> Int {
+  var length = 0
+  for pixel in piece {
+    length += beside(pixel).count(next => not piece.has(next) and tone_at(plan, next) == tone)
+  }
+
+  length
+}
+
+pub fn cleaned(before: Plan, tool_width: Int) -> Plan {
+  var plan = before, wide = wide_pixels(before, tool_width), seen = Set<Pixel>()
+  for start in all_pixels(before.width, before.height) {
+    if wide.has(start) or seen.has(start) { continue }
+    piece = thin_piece(plan, wide, start)
+    own = tone_at(plan, start)
+    ranked =
+      [0, 1, 2, 3, 4, 5].sorted_by(tone => (border_length(plan, piece, tone), own == tone, tone))
+    for (x, y) in piece {
+      seen.add((x, y))
+      plan.tones[y * before.width + x] = u8(ranked[5])
+    }
+
+    if own != ranked[5] { wide = wide_pixels(plan, tool_width) }
+  }
+
+  if plan == before { plan } else { cleaned(plan, tool_width) }
+}

@@ -1,0 +1,114 @@
+// Removes the parts of a plan that are too thin to carve.
+//
+// A pixel is thin if the tool's tip can't cover it without straying onto another tone, and a piece
+// is a connected patch of thin pixels of one tone. Every sharp corner is such a piece, since the
+// tip is round. A corner's longest border is with the wide shape that it belongs to, so it stays.
+// Any other piece is a sliver, and joins the tone with which it shares the longest border.
+import ./footprint { Area, Footprint }
+import ./plan { Plan, Tone, tone_count }
+
+// `outline` has the tone that lies beyond each unit of the piece's edge.
+type Piece { pixels: List<Int>, outline: List<Tone> }
+
+// A join replaces the piece's longest border with a shorter one, so the total length of the plan's
+// borders falls each time, and this loop has to end.
+pub fn without_slivers(take plan: Plan, tool_width: Int) -> Plan {
+  require tool_width >= 1
+  claim result.width == old plan.width and result.height == old plan.height
+
+  tip = Footprint(tool_width, plan.width)
+  var is_wide = List.filled(plan.tones.size, false)
+  tip.mark_wide(
+    plan,
+    Area { left: 0, top: 0, right: plan.width, bottom: plan.height },
+    edit is_wide,
+  )
+  while join_each_sliver(edit plan, tip, edit is_wide) {}
+  plan
+}
+
+// Makes one pass in reading order, and returns whether it found any sliver.
+fn join_each_sliver(edit plan: Plan, tip: Footprint, edit is_wide: [Bool]) -> Bool {
+  var has_joined = false
+  var found_from = List.filled(plan.tones.size, i32(-1))
+  for start in 0..plan.tones.size {
+    if is_wide[start] or found_from[start] >= 0 { continue }
+    piece = piece_at(plan, is_wide, start, edit found_from)
+    tone = longest_border(piece.outline, plan.tones[start])
+    if tone == plan.tones[start] { continue }
+
+    for at in piece.pixels { plan.tones[at] = tone }
+
+    // The join may have widened a neighbor, which mustn't then be taken for a sliver.
+    tip.mark_wide(plan, bounds(piece.pixels, plan.width), edit is_wide)
+    has_joined = true
+  }
+
+  has_joined
+}
+
+// Finds the piece that holds the thin pixel `start`, and notes `start` for each of its pixels.
+fn piece_at(plan: Plan, is_wide: [Bool], start: Int, edit found_from: [i32]) -> Piece {
+  var piece = Piece { pixels: [start], outline: [] }, done = 0
+  found_from[start] = i32(start)
+  while piece.pixels.get(done) is some(at) {
+    done += 1
+    for side in Side.all {
+      next = neighbor(plan, at, side) else continue
+      if is_wide[next] or plan.tones[next] != plan.tones[start] {
+        piece.outline.push(plan.tones[next])
+      } else if found_from[next] != start {
+        found_from[next] = i32(start)
+        piece.pixels.push(next)
+      }
+    }
+  }
+
+  piece
+}
+
+// The tone that has the most of an outline. In a tie a piece keeps its own tone, or else takes the
+// darkest, since what's left standing can still be cut later.
+fn longest_border(outline: [Tone], own: Tone) -> Tone {
+  spec longest = outline.count(beyond => beyond == result)
+  claim every tone: Tone { outline.count(beyond => beyond == tone) <= longest }
+  claim result == own or longest > outline.count(beyond => beyond == own)
+
+  // A piece never takes a tone that it doesn't touch.
+  claim result == own or outline.has(result)
+
+  var lengths = [0; tone_count], best = own
+  for beyond in outline { lengths[beyond] += 1 }
+  for tone in reverse 0..tone_count {
+    if lengths[tone] > lengths[best] { best = Tone(tone) }
+  }
+
+  best
+}
+
+type Side = left | right | above | below
+
+fn neighbor(plan: Plan, at: Int, side: Side) -> Int? {
+  match side {
+    :left if at % plan.width > 0 => at - 1
+    :right if at % plan.width < plan.width - 1 => at + 1
+    :above if at >= plan.width => at - plan.width
+    :below if at + plan.width < plan.tones.size => at + plan.width
+    else => none
+  }
+}
+
+fn bounds(pixels: [Int], plan_width: Size) -> Area {
+  var area = Area { left: plan_width, top: Int.max_value(), right: 0, bottom: 0 }
+  for at in pixels {
+    (x, y) = (at % plan_width, at / plan_width)
+    area = Area {
+      left: min(area.left, x),
+      top: min(area.top, y),
+      right: max(area.right, x + 1),
+      bottom: max(area.bottom, y + 1),
+    }
+  }
+
+  area
+}
