@@ -1,0 +1,37 @@
+// Grows a landscape from a scene, and works out how to carve it.
+import ../rules/plan { Plan }
+import ../rules/slivers
+import ./gouge { Gouge }
+import ./scene { Scene }
+import ./sketch { Sketch, block_height }
+import ./sky
+
+pub const pixels_per_mm = 6
+
+// Each width is a whole number of pixels, so that the rule for slivers needs no rounding.
+pub table Tool | pixels: Int {
+  finest       | 3
+  fine         | 6
+  medium       | 9
+  broad        | 12
+  widest       | 18
+}
+
+pub fn Tool.millimeters(self) -> F64 { F64(@pixels) / F64(pixels_per_mm) }
+
+// `shades` is the smooth sketch, `rough` is that sorted into tones, and `plan` has lost its
+// slivers.
+pub data Landscape { shades: List<u8>, rough: Plan, plan: Plan }
+
+export fn grow(scene: Scene, tool: Tool) -> Landscape {
+  picture = sketched(scene, Gouge { width: tool.millimeters() }, pixels_per_mm)
+  rough = picture.sorted_into_tones()
+  Landscape { shades: picture.shades, rough, plan: slivers.without_slivers(rough, tool.pixels) }
+}
+
+// The layers are painted from the farthest to the nearest.
+fn sketched(scene: Scene, tool: Gouge, resolution: Int) -> Sketch {
+  var picture = Sketch(resolution)
+  sky.paint(edit picture, scene.sky, block_height, tool)
+  picture
+}

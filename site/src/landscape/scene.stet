@@ -1,0 +1,27 @@
+// What the dials say. A scene and a tool decide the whole landscape.
+
+pub type Percent = Int where 0 <= it <= 100
+
+pub const seed_count = 1_000_000
+pub type Seed = Int where 0 <= it < seed_count
+
+// The direction in which the gouge crosses the sky.
+pub table SkyCut | label: Str {
+  rings          | "Rings"
+  rays           | "Rays"
+  wind           | "Wind"
+  still          | "Still"
+}
+
+pub data Sky {
+  seed: Seed = 3,
+  sun_across: Percent = 66,
+  sun_height: Percent = 60,
+  clouds: Percent = 40,
+  dusk: Percent = 45,
+  cut: SkyCut = :rings,
+}
+
+pub data Scene { sky: Sky = Sky {} }
+
+pub fn share(setting: Percent) -> F64 { F64(setting) / 100.0 }

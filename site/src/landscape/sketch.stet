@@ -1,0 +1,63 @@
+// A picture in smooth shades, before it's sorted into tones. Positions are in millimeters.
+import ../rules/inks { ink_count }
+import ../rules/plan { Plan, Tone }
+
+pub const block_width = 200.0
+pub const block_height = 150.0
+
+// A sketch has this many levels of shade from one tone to the next.
+pub const levels_per_tone = 50
+
+// `shade` runs from 0 for bare paper to 5 for the darkest ink. Where it falls between two tones,
+// `grain` picks one of them. It runs from 0 to 1, and the lowest grain is cut away first.
+pub data Paint { shade: F64, grain: F64 = 0.5 }
+
+// A column of pixels, and how far its middle is from the left edge.
+pub data Column { index: Int, x: F64 }
+
+pub type Sketch {
+  pub readonly width: Size,
+  pub readonly height: Size,
+  pub readonly shades: List<u8>,
+  grains: List<u8>,
+  pixels_per_mm: F64,
+}
+
+pub fn Sketch.new(pixels_per_mm: Int) -> Sketch {
+  scale = F64(pixels_per_mm)
+  width = Size((block_width * scale).to_int_clamped())
+  height = Size((block_height * scale).to_int_clamped())
+  blank = List.filled(width * height, u8(0))
+  Sketch { width, height, shades: blank, grains: blank, pixels_per_mm: scale }
+}
+
+fn Sketch.pixel(self, position: F64, limit: Size) -> Int {
+  (position * @pixels_per_mm + 0.5).to_int_clamped(0, limit)
+}
+
+pub fn Sketch.columns(self, left: F64 = 0.0, right: F64 = block_width) -> List<Column> {
+  var found = List<Column>()
+  for index in @pixel(left, @width)..@pixel(right, @width) {
+    found.push(Column { index, x: (F64(index) + 0.5) / @pixels_per_mm })
+  }
+
+  found
+}
+
+// Paints over part of a column. Whatever falls outside the block is left out.
+pub fn Sketch.paint(edit self, column: Column, top: F64, bottom: F64, paint_at: fn(F64) -> Paint) {
+  for row in @pixel(top, @height)..@pixel(bottom, @height) {
+    paint = paint_at((F64(row) + 0.5) / @pixels_per_mm)
+    at = row * @width + column.index
+    level = paint.shade * F64(levels_per_tone) + 0.5
+    @shades[at] = u8(level.to_int_clamped(0, ink_count * levels_per_tone))
+    @grains[at] = u8((paint.grain * F64(levels_per_tone)).to_int_clamped(0, levels_per_tone - 1))
+  }
+}
+
+// Sorts the shades into tones. A gradient comes out as gouge marks, which follow the grain.
+pub fn Sketch.sorted_into_tones(self) -> Plan {
+  tones =
+    List.filled_by(@shades.size, at => Tone((Int(@shades[at]) + @grains[at]) / levels_per_tone))
+  Plan { width: @width, height: @height, tones }
+}

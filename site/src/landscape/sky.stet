@@ -1,0 +1,91 @@
+// The sky, with its sun and clouds.
+import random
+import ./curves { anywhere, ease, mix, ramp, wander }
+import ./gouge { Gouge }
+import ./scene { Sky, share }
+import ./sketch { Paint, Sketch, block_width }
+
+const sun_radius = 13.0
+const most_clouds = 10
+
+pub data Sun { x: F64, y: F64 }
+
+pub fn sun(sky: Sky, horizon: F64) -> Sun {
+  Sun {
+    x: mix(sun_radius + 5.0, block_width - sun_radius - 5.0, share(sky.sun_across)),
+    y: mix(horizon - 5.0, sun_radius + 5.0, share(sky.sun_height)),
+  }
+}
+
+pub fn paint(edit picture: Sketch, sky: Sky, horizon: F64, tool: Gouge) {
+  light = sun(sky, horizon)
+  for column in picture.columns() {
+    picture.paint(column, 0.0, horizon, y => open_sky(sky, light, horizon, tool, column.x, y))
+  }
+
+  for index in 0..sky.clouds * most_clouds / 100 {
+    paint_cloud(edit picture, grow_cloud(sky.seed, index, horizon), tool)
+  }
+}
+
+// The sky darkens with height and with distance from the sun, whose disc is bare paper.
+fn open_sky(sky: Sky, light: Sun, horizon: F64, tool: Gouge, x: F64, y: F64) -> Paint {
+  (right, up) = (x - light.x, light.y - y)
+  distance = (right * right + up * up).sqrt()
+  if distance < sun_radius { return Paint { shade: 0.0 } }
+
+  gloom = 0.62 * ramp(sun_radius, 150.0, distance) + 0.38 * ramp(horizon * 0.8, 0.0, y)
+  glow = ramp(sun_radius + 3.0, 55.0, distance)
+  grain = match sky.cut {
+    :rings => {
+      ring_radius = (distance / tool.pitch()).round() * tool.pitch()
+      tool.grain(sky.seed, right.atan2(up) * ring_radius, distance)
+    }
+    :rays => tool.grain(sky.seed, distance, right.atan2(up) * 42.0, length: 6.0)
+    :wind => tool.grain(sky.seed, x, y + gust(sky.seed, x, y), length: 5.0)
+    :still => tool.grain(sky.seed, x, y + 1.5 * wander(sky.seed, x / 45.0 + y / 30.0), length: 7.0)
+  }
+
+  Paint { shade: 1.0 + gloom * glow * mix(0.5, 3.4, share(sky.dusk)), grain }
+}
+
+fn gust(seed: Int, x: F64, y: F64) -> F64 {
+  7.0 * (x / 19.0 + y / 34.0 + F64(seed % 100)).sin() + 9.0 * wander(seed, x / 47.0 - y / 90.0)
+}
+
+// A cloud is a row of round puffs on a flat base.
+type Puff { x: F64, radius: F64 }
+type Cloud { seed: Int, base: F64, puffs: List<Puff> }
+
+fn grow_cloud(seed: Int, index: Int, horizon: F64) -> Cloud {
+  var rng = random.stream(seed, index)
+
+  // Steps of the golden ratio spread any number of clouds across the sky.
+  middle = (wander(seed, 0.0) + F64(index) * 0.618).floor_mod(1.0) * block_width
+  base = horizon * anywhere(edit rng, 0.18, 0.55)
+  reach = anywhere(edit rng, 15.0, 28.0)
+  var puffs = List<Puff>()
+  for place in [-0.15, 0.3, -0.55, 0.65, -0.95, 1.0] {
+    radius = reach * mix(0.46, 0.14, place.abs()) * anywhere(edit rng, 0.75, 1.15)
+    puffs.push(Puff { x: middle + place * reach, radius })
+  }
+
+  Cloud { seed: seed + index, base, puffs }
+}
+
+fn paint_cloud(edit picture: Sketch, cloud: Cloud, tool: Gouge) {
+  for puff in cloud.puffs {
+    half_width = puff.radius + 5.0
+    for column in picture.columns(puff.x - half_width, puff.x + half_width) {
+      offset = (column.x - puff.x) / half_width
+      bulge = max(1.0 - offset * offset, 0.0).sqrt()
+      picture.paint(column, cloud.base - puff.radius * bulge, cloud.base + 1.4 * bulge, y => {
+        shade = 0.62 * ease(cloud.base - 8.0, cloud.base, y)
+        Paint {
+          shade,
+          grain: tool.grain(cloud.seed, column.x, y - cloud.base + tool.pitch() / 2.0),
+        }
+      })
+    }
+  }
+}
