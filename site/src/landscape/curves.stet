@@ -14,6 +14,9 @@ pub fn ease(from: F64, to: F64, value: F64) -> F64 {
   share * share * (3.0 - 2.0 * share)
 }
 
+// The height of a half circle of radius 1, at this distance from its middle.
+pub fn dome(offset: F64) -> F64 { max(1.0 - offset * offset, 0.0).sqrt() }
+
 pub fn anywhere(edit rng: random.Rng, low: F64, high: F64) -> F64 { mix(low, high, rng.float()) }
 
 // A number from 0 to 1 that looks random, but depends only on its arguments.
@@ -29,4 +32,11 @@ pub fn wander(seed: Int, position: F64) -> F64 {
   knot = position.floor()
   index = knot.to_int_clamped()
   mix(scatter(seed, index), scatter(seed, index + 1), ease(0.0, 1.0, position - knot))
+}
+
+// Like `wander`, but in straight lines with sharp turns.
+pub fn zigzag(seed: Int, position: F64) -> F64 {
+  knot = position.floor()
+  index = knot.to_int_clamped()
+  mix(scatter(seed, index), scatter(seed, index + 1), position - knot)
 }

@@ -2,9 +2,11 @@
 import ../rules/plan { Plan }
 import ../rules/slivers
 import ./gouge { Gouge }
+import ./hills
 import ./scene { Scene }
-import ./sketch { Sketch, block_height }
+import ./sketch { Sketch }
 import ./sky
+import ./water
 
 pub const pixels_per_mm = 6
 
@@ -32,6 +34,10 @@ export fn grow(scene: Scene, tool: Tool) -> Landscape {
 // The layers are painted from the farthest to the nearest.
 fn sketched(scene: Scene, tool: Gouge, resolution: Int) -> Sketch {
   var picture = Sketch(resolution)
-  sky.paint(edit picture, scene.sky, block_height, tool)
+  horizon = water.horizon(scene.water)
+  light = sky.sun(scene.sky, horizon)
+  sky.paint(edit picture, scene.sky, horizon, tool)
+  hills.paint(edit picture, scene.hills, horizon, light, tool)
+  water.paint(edit picture, scene.water, light, tool)
   picture
 }

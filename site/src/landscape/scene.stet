@@ -16,12 +16,29 @@ pub table SkyCut | label: Str {
 pub data Sky {
   seed: Seed = 3,
   sun_across: Percent = 66,
-  sun_height: Percent = 60,
+  sun_height: Percent = 80,
   clouds: Percent = 40,
   dusk: Percent = 45,
   cut: SkyCut = :rings,
 }
 
-pub data Scene { sky: Sky = Sky {} }
+pub data Hills {
+  seed: Seed = 1,
+  ranges: Percent = 50,
+  height: Percent = 60,
+  ruggedness: Percent = 70,
+  mist: Percent = 55,
+}
+
+pub fn Hills.range_count(self) -> Int { 1 + @ranges / 25 }
+
+pub data Water {
+  seed: Seed = 1,
+  level: Percent = 65,
+  ripples: Percent = 50,
+  reflection: Percent = 70,
+}
+
+pub data Scene { sky: Sky = Sky {}, hills: Hills = Hills {}, water: Water = Water {} }
 
 pub fn share(setting: Percent) -> F64 { F64(setting) / 100.0 }

@@ -55,6 +55,11 @@ pub fn Sketch.paint(edit self, column: Column, top: F64, bottom: F64, paint_at: 
   }
 }
 
+// The shade at the nearest point of the block.
+pub fn Sketch.shade_at(self, x: F64, y: F64) -> F64 {
+  F64(@shades[@pixel(y, @height - 1) * @width + @pixel(x, @width - 1)]) / F64(levels_per_tone)
+}
+
 // Sorts the shades into tones. A gradient comes out as gouge marks, which follow the grain.
 pub fn Sketch.sorted_into_tones(self) -> Plan {
   tones =

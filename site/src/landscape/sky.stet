@@ -1,6 +1,6 @@
 // The sky, with its sun and clouds.
 import random
-import ./curves { anywhere, ease, mix, ramp, wander }
+import ./curves { anywhere, dome, ease, mix, ramp, wander }
 import ./gouge { Gouge }
 import ./scene { Sky, share }
 import ./sketch { Paint, Sketch, block_width }
@@ -24,7 +24,7 @@ pub fn paint(edit picture: Sketch, sky: Sky, horizon: F64, tool: Gouge) {
   }
 
   for index in 0..sky.clouds * most_clouds / 100 {
-    paint_cloud(edit picture, grow_cloud(sky.seed, index, horizon), tool)
+    paint_cloud(edit picture, grow_cloud(sky.seed, index, horizon), light, tool)
   }
 }
 
@@ -37,10 +37,7 @@ fn open_sky(sky: Sky, light: Sun, horizon: F64, tool: Gouge, x: F64, y: F64) -> 
   gloom = 0.62 * ramp(sun_radius, 150.0, distance) + 0.38 * ramp(horizon * 0.8, 0.0, y)
   glow = ramp(sun_radius + 3.0, 55.0, distance)
   grain = match sky.cut {
-    :rings => {
-      ring_radius = (distance / tool.pitch()).round() * tool.pitch()
-      tool.grain(sky.seed, right.atan2(up) * ring_radius, distance)
-    }
+    :rings => tool.grain(sky.seed, right.atan2(up) * 55.0, distance)
     :rays => tool.grain(sky.seed, distance, right.atan2(up) * 42.0, length: 6.0)
     :wind => tool.grain(sky.seed, x, y + gust(sky.seed, x, y), length: 5.0)
     :still => tool.grain(sky.seed, x, y + 1.5 * wander(sky.seed, x / 45.0 + y / 30.0), length: 7.0)
@@ -62,28 +59,32 @@ fn grow_cloud(seed: Int, index: Int, horizon: F64) -> Cloud {
 
   // Steps of the golden ratio spread any number of clouds across the sky.
   middle = (wander(seed, 0.0) + F64(index) * 0.618).floor_mod(1.0) * block_width
-  base = horizon * anywhere(edit rng, 0.18, 0.55)
+  base = horizon * anywhere(edit rng, 0.16, 0.46)
   reach = anywhere(edit rng, 15.0, 28.0)
   var puffs = List<Puff>()
   for place in [-0.15, 0.3, -0.55, 0.65, -0.95, 1.0] {
-    radius = reach * mix(0.46, 0.14, place.abs()) * anywhere(edit rng, 0.75, 1.15)
+    radius = reach * mix(0.56, 0.15, place.abs()) * anywhere(edit rng, 0.75, 1.15)
     puffs.push(Puff { x: middle + place * reach, radius })
   }
 
   Cloud { seed: seed + index, base, puffs }
 }
 
-fn paint_cloud(edit picture: Sketch, cloud: Cloud, tool: Gouge) {
+// A cloud is bare paper like the sun, so one that crosses the sun is a silhouette instead.
+fn paint_cloud(edit picture: Sketch, cloud: Cloud, light: Sun, tool: Gouge) {
+  is_backlit = cloud.puffs.any(puff => {
+    (puff.x - light.x).hypot(cloud.base - puff.radius / 2.0 - light.y) < sun_radius + 8.0
+  })
+
+  body = if is_backlit { 2.0 } else { 0.0 }
   for puff in cloud.puffs {
-    half_width = puff.radius + 5.0
+    half_width = 0.6 * puff.radius + 5.0
     for column in picture.columns(puff.x - half_width, puff.x + half_width) {
-      offset = (column.x - puff.x) / half_width
-      bulge = max(1.0 - offset * offset, 0.0).sqrt()
-      picture.paint(column, cloud.base - puff.radius * bulge, cloud.base + 1.4 * bulge, y => {
-        shade = 0.62 * ease(cloud.base - 8.0, cloud.base, y)
+      bulge = dome((column.x - puff.x) / half_width)
+      picture.paint(column, cloud.base - puff.radius * bulge, cloud.base + bulge, y => {
         Paint {
-          shade,
-          grain: tool.grain(cloud.seed, column.x, y - cloud.base + tool.pitch() / 2.0),
+          shade: body + 0.36 * ease(cloud.base - 9.0, cloud.base - 3.0, y),
+          grain: tool.grain(cloud.seed, column.x, y - cloud.base + tool.pitch() * 0.7),
         }
       })
     }
