@@ -58,14 +58,21 @@ fn Range.faces(self, light: Sun, x: F64, y: F64, depth: F64) -> Bool {
 }
 
 fn paint_range(edit picture: Sketch, range: Range, mist: F64, light: Sun, tool: Gouge) {
-  darkest = mix(3.0, 4.4, range.nearness).round()
+  darkest = if range.nearness > 0.6 { 4.0 } else { 3.0 }
   for column in picture.columns() {
     (x, crest, outline) = (column.x, range.crest(column.x), range.outline(column.x))
+    line = (0.4 + 1.1 * tool.width) * (range.crest(x + 0.5) - range.crest(x - 0.5)).hypot(1.0)
+
+    // One cut along the top parts this range from a farther one of the same tone.
+    if picture.shade_at(x, crest - line) > darkest - 0.7 {
+      picture.paint(column, crest - line, crest, _ => Paint { shade: darkest - 1.0 })
+    }
+
     picture.paint(column, crest, range.horizon, y => {
       depth = y - crest
 
       // A solid line along the crest keeps the range apart from whatever is behind it.
-      if depth < 0.4 + 1.5 * tool.width { return Paint { shade: darkest } }
+      if depth < line { return Paint { shade: darkest } }
 
       haze = 2.8 * mist * ramp(3.0, 12.0 + 0.4 * range.rise, depth)
       is_sunlit = range.nearness == 0.0 and range.faces(light, x, y, depth)

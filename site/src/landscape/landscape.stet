@@ -7,6 +7,7 @@ import ./scene { Scene }
 import ./sketch { Sketch }
 import ./sky
 import ./water
+import ./woods
 
 pub const pixels_per_mm = 6
 
@@ -39,5 +40,6 @@ fn sketched(scene: Scene, tool: Gouge, resolution: Int) -> Sketch {
   sky.paint(edit picture, scene.sky, horizon, tool)
   hills.paint(edit picture, scene.hills, horizon, light, tool)
   water.paint(edit picture, scene.water, light, tool)
+  woods.paint(edit picture, scene.woods, light, tool)
   picture
 }

@@ -39,6 +39,21 @@ pub data Water {
   reflection: Percent = 70,
 }
 
-pub data Scene { sky: Sky = Sky {}, hills: Hills = Hills {}, water: Water = Water {} }
+pub data Woods {
+  seed: Seed = 2,
+  density: Percent = 30,
+  size: Percent = 60,
+  broadleaf: Percent = 0,
+  bank: Percent = 55,
+}
+
+pub fn Woods.tree_count(self) -> Int { @density / 5 }
+
+pub data Scene {
+  sky: Sky = Sky {},
+  hills: Hills = Hills {},
+  water: Water = Water {},
+  woods: Woods = Woods {},
+}
 
 pub fn share(setting: Percent) -> F64 { F64(setting) / 100.0 }

@@ -34,7 +34,8 @@ fn open_sky(sky: Sky, light: Sun, horizon: F64, tool: Gouge, x: F64, y: F64) -> 
   distance = (right * right + up * up).sqrt()
   if distance < sun_radius { return Paint { shade: 0.0 } }
 
-  gloom = 0.62 * ramp(sun_radius, 150.0, distance) + 0.38 * ramp(horizon * 0.8, 0.0, y)
+  altitude = ramp(horizon * 0.8, 0.0, y)
+  gloom = 0.62 * ramp(sun_radius, 150.0, distance) + 0.38 * altitude
   glow = ramp(sun_radius + 3.0, 55.0, distance)
   grain = match sky.cut {
     :rings => tool.grain(sky.seed, right.atan2(up) * 55.0, distance)
@@ -43,7 +44,9 @@ fn open_sky(sky: Sky, light: Sun, horizon: F64, tool: Gouge, x: F64, y: F64) -> 
     :still => tool.grain(sky.seed, x, y + 1.5 * wander(sky.seed, x / 45.0 + y / 30.0), length: 7.0)
   }
 
-  Paint { shade: 1.0 + gloom * glow * mix(0.5, 3.4, share(sky.dusk)), grain }
+  // Low down, the sky stays lighter than the hills.
+  shade = 1.0 + gloom * glow * mix(0.5, 3.4, share(sky.dusk))
+  Paint { shade: min(shade, 2.0 + 2.0 * altitude * altitude), grain }
 }
 
 fn gust(seed: Int, x: F64, y: F64) -> F64 {
