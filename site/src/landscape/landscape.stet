@@ -22,6 +22,8 @@ pub table Tool | pixels: Int {
 
 pub fn Tool.millimeters(self) -> F64 { F64(@pixels) / F64(pixels_per_mm) }
 
+pub fn Tool.label(self) -> Text { "{@millimeters()} mm" }
+
 // `shades` is the smooth sketch, `rough` is that sorted into tones, and `plan` has lost its
 // slivers.
 pub data Landscape { shades: List<u8>, rough: Plan, plan: Plan }
@@ -32,8 +34,9 @@ export fn grow(scene: Scene, tool: Tool) -> Landscape {
   Landscape { shades: picture.shades, rough, plan: slivers.without_slivers(rough, tool.pixels) }
 }
 
-// The layers are painted from the farthest to the nearest.
-fn sketched(scene: Scene, tool: Gouge, resolution: Int) -> Sketch {
+// The layers are painted from the farthest to the nearest. `resolution` is in pixels to the
+// millimeter.
+pub fn sketched(scene: Scene, tool: Gouge, resolution: Int) -> Sketch {
   var picture = Sketch(resolution)
   horizon = water.horizon(scene.water)
   light = sky.sun(scene.sky, horizon)

@@ -32,3 +32,8 @@ test "a real landscape has every tone, and keeps no speck or long whisker" {
   expect longest_thin_reach(grown.rough, tool.pixels) is none
   expect longest_thin_reach(grown.plan, tool.pixels) is some(reach) and reach <= 2 * tool.pixels
 }
+
+test "any scene can be sketched, and has something for the darkest ink" (scene: Scene, tool: Tool) {
+  set_time_limit(120s)
+  expect sketched(scene, Gouge { width: tool.millimeters() }, 1).sorted_into_tones().tones.has(5)
+}

@@ -22,6 +22,8 @@ pub data Sky {
   cut: SkyCut = :rings,
 }
 
+pub fn Sky.cloud_count(self) -> Int { @clouds / 10 }
+
 pub data Hills {
   seed: Seed = 1,
   ranges: Percent = 50,

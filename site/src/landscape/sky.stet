@@ -6,7 +6,6 @@ import ./scene { Sky, share }
 import ./sketch { Paint, Sketch, block_width }
 
 const sun_radius = 13.0
-const most_clouds = 10
 
 pub data Sun { x: F64, y: F64 }
 
@@ -23,7 +22,7 @@ pub fn paint(edit picture: Sketch, sky: Sky, horizon: F64, tool: Gouge) {
     picture.paint(column, 0.0, horizon, y => open_sky(sky, light, horizon, tool, column.x, y))
   }
 
-  for index in 0..sky.clouds * most_clouds / 100 {
+  for index in 0..sky.cloud_count() {
     paint_cloud(edit picture, grow_cloud(sky.seed, index, horizon), light, tool)
   }
 }

@@ -10,6 +10,8 @@ pub fn Rgb.new(code: u32) -> Rgb {
   Rgb { red: u8.wrap(code >> 16), green: u8.wrap(code >> 8), blue: u8.wrap(code) }
 }
 
+pub fn Rgb.color(self) -> colors.Color { colors.rgb(@red, @green, @blue) }
+
 // The light that each level of an sRGB channel gives off, in millionths.
 const light_at_level: List<u32> = List.filled_by(256, level => {
   u32((colors.srgb_to_linear(F64(level) / 255.0) * 1e6).round().to_int_clamped(0, 1_000_000))
