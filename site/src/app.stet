@@ -1,14 +1,32 @@
 // A page that plans a reduction print: five inks from one block, which is gradually cut away.
 import icons { Icon }
 import site
+import widgets/shortcuts
 import ./studio
 import ./ui/compose { ComposePanel }
 import ./ui/easel { Preview }
 
 const config = site.Config { base: "./", wasm: ["site/src/landscape/landscape"] }
 
+type Shortcut = undo | redo
+
+const commands = [
+  shortcuts.Command { id: Shortcut.undo, label: "Undo", keys: "mod+z" },
+  shortcuts.Command { id: Shortcut.redo, label: "Redo", keys: "mod+shift+z" },
+]
+
+var listener = shortcuts.Listener()
+
+fn press(event: KeyEvent) {
+  shortcut = @listener.press(event, commands) else return
+  match shortcut {
+    :undo => studio.step_back()
+    :redo => studio.step_forward()
+  }
+}
+
 view Page() {
-  <div class="page">
+  <div class="page" on.keydown={press(event)}>
     <Masthead/>
     <main class="bench">
       <div class="worktop">
@@ -30,6 +48,24 @@ view Masthead() {
       <p>"Grow a landscape, and print it from one block that you cut away between colors."</p>
     </hgroup>
     <div class="row">
+      <button
+        class="ghost icon"
+        aria-label="Undo"
+        title="Undo"
+        disabled={not studio.can_undo}
+        on.click={studio.step_back()}
+      >
+        <Icon name={icons.undo_2}/>
+      </button>
+      <button
+        class="ghost icon"
+        aria-label="Redo"
+        title="Redo"
+        disabled={not studio.can_redo}
+        on.click={studio.step_forward()}
+      >
+        <Icon name={icons.redo_2}/>
+      </button>
       <button title="Turn every dial at random" on.click={studio.surprise()}>
         <Icon name={icons.dices}/>"Surprise me"
       </button>

@@ -1,45 +1,87 @@
 // The design that's being worked on, and the landscape that has been grown from it.
 import worker
+import extra/undo
 import ./design { Design }
 import ./dials { Dial, Layer }
-import ./landscape/landscape { Landscape, Tool }
-import ./landscape/scene { Percent, Scene, SkyCut, seed_count }
+import ./landscape/landscape { Landscape, Quality, Tool }
+import ./landscape/scene { Percent, Scene, Seed, SkyCut, seed_count }
 import ./pictures
 import ./rules/inks { InkOrder, Rgb }
 
 pub var current = Design {}
 
+// This is the same as `current`, except in the middle of a gesture such as turning a dial.
+var settled = Design {}
+var history = undo.History<Design>.new()
+
+pub live can_undo = @history.can_undo()
+pub live can_redo = @history.can_redo()
+
 pub live ink_order = InkOrder(@current.pots)
 pub live colors = pictures.tone_colors(Rgb(@current.paper.code), @ink_order)
 
-pub var grown: Landscape? = none
-var grown_from: (Scene, Tool)? = none
+data Request { scene: Scene, tool: Tool, quality: Quality }
 
-// While this is true, the pictures are of an earlier design.
-pub live is_growing = @grown_from != (@current.scene, @current.tool)
+live wanted = Request {
+  scene: @current.scene,
+  tool: @current.tool,
+  quality: if @current.scene == @settled.scene { :finished } else { :draft },
+}
+
+pub var grown: Landscape? = none
+var grown_for: Request? = none
 
 // Each landscape is finished before the next is begun, so the picture keeps moving during a drag.
 task grow {
   loop {
-    await until @is_growing
-    (scene, tool) = (@current.scene, @current.tool)
-    @grown = await worker.run(() => landscape.grow(scene, tool)) else landscape.grow(scene, tool)
-    @grown_from = (scene, tool)
+    await until @grown_for != @wanted
+    request = @wanted
+    @grown = await worker.run(() => landscape_for(request)) else landscape_for(request)
+    @grown_for = request
   }
 }
 
+fn landscape_for(request: Request) -> Landscape {
+  landscape.grow(request.scene, request.tool, request.quality)
+}
+
+// Ends a gesture, which becomes one step for Undo.
+pub fn settle() {
+  if @current == @settled { return }
+  @history.record(@settled)
+  @settled = @current
+}
+
+fn change(make_change: fn(edit Design)) {
+  var changed = @current
+  make_change(edit changed)
+  @current = changed
+  settle()
+}
+
+pub fn step_back() {
+  settle()
+  @history.undo(edit @settled)
+  @current = @settled
+}
+
+pub fn step_forward() {
+  settle()
+  @history.redo(edit @settled)
+  @current = @settled
+}
+
+// This is part of a gesture, so the caller has to `settle` afterward.
 pub fn turn(dial: Dial, to: Percent) { dials.setting(edit @current.scene, dial) = to }
 
-pub fn cut_sky(cut: SkyCut) { @current.scene.sky.cut = cut }
+pub fn cut_sky(cut: SkyCut) { change(it => it.scene.sky.cut = cut) }
 
-pub fn choose_tool(tool: Tool) { @current.tool = tool }
+pub fn choose_tool(tool: Tool) { change(it => it.tool = tool) }
 
-pub fn regrow(layer: Layer) {
-  dials.regrow(edit @current.scene, layer, Random.below(seed_count))
-}
+pub fn regrow(layer: Layer) { change(it => dials.regrow(edit it.scene, layer, new_seed())) }
 
-pub fn regrow_all() {
-  dials.regrow_all(edit @current.scene, Random.below(seed_count))
-}
+pub fn regrow_all() { change(it => dials.regrow_all(edit it.scene, new_seed())) }
 
-pub fn surprise() { @current.scene = dials.surprise(Random.below(seed_count)) }
+pub fn surprise() { change(it => it.scene = dials.surprise(new_seed())) }
+
+fn new_seed() -> Seed { Random.below(seed_count) }

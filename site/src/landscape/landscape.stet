@@ -28,10 +28,17 @@ pub fn Tool.label(self) -> Text { "{@millimeters()} mm" }
 // slivers.
 pub data Landscape { shades: List<u8>, rough: Plan, plan: Plan }
 
-export fn grow(scene: Scene, tool: Tool) -> Landscape {
-  picture = sketched(scene, Gouge { width: tool.millimeters() }, pixels_per_mm)
+// A draft has a ninth of the pixels, and is quick enough to follow a dial as it turns.
+pub table Quality | coarseness: Int {
+  draft           | 3
+  finished        | 1
+}
+
+export fn grow(scene: Scene, tool: Tool, quality: Quality) -> Landscape {
+  picture = sketched(scene, Gouge { width: tool.millimeters() }, pixels_per_mm / quality.coarseness)
   rough = picture.sorted_into_tones()
-  Landscape { shades: picture.shades, rough, plan: slivers.without_slivers(rough, tool.pixels) }
+  cleaned = slivers.without_slivers(rough, tool.pixels / quality.coarseness)
+  Landscape { shades: picture.shades, rough, plan: cleaned }
 }
 
 // The layers are painted from the farthest to the nearest. `resolution` is in pixels to the

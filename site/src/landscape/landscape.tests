@@ -26,7 +26,7 @@ fn longest_thin_reach(carved: Plan, tool_width: Int) -> Int? {
 test "a real landscape has every tone, and keeps no speck or long whisker" {
   set_time_limit(120s)
   tool = Tool.all[each(0..5)]
-  grown = grow(Scene {}, tool)
+  grown = grow(Scene {}, tool, :finished)
   expect (grown.plan.width, grown.plan.height) == (1200, 900)
   expect [0, 1, 2, 3, 4, 5].all(tone => grown.plan.tones.any(found => found == tone))
   expect longest_thin_reach(grown.rough, tool.pixels) is none

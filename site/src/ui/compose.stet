@@ -32,6 +32,7 @@ view LayerDials(layer: Layer) {
           setting={dials.setting(studio.current.scene, dial)}
           reading={dials.reading(studio.current.scene, dial)}
           on.turn={studio.turn(dial, value)}
+          on.release={studio.settle()}
         />
       }
     </div>

@@ -9,7 +9,7 @@ const degrees_per_percent = 2.7
 
 data Grip { pointer: Int, x: F64, y: F64, setting: Percent }
 
-pub view Knob(dial: Dial, setting: Percent, reading: Int, on.turn: Percent) {
+pub view Knob(dial: Dial, setting: Percent, reading: Int, on.turn: Percent, on.release) {
   var grip: Grip? = none
 
   fn grab(event: PointerEvent) {
@@ -25,7 +25,10 @@ pub view Knob(dial: Dial, setting: Percent, reading: Int, on.turn: Percent) {
     }
   }
 
-  fn release() { @grip = none }
+  fn release() {
+    @grip = none
+    on.release()
+  }
 
   <label class="knob" class.held={@grip is not none} data-dial={dial.name}>
     <input
@@ -38,6 +41,7 @@ pub view Knob(dial: Dial, setting: Percent, reading: Int, on.turn: Percent) {
       step={dial.step}
       value={setting}
       on.input={on.turn(value)}
+      on.change={on.release()}
     />
     <svg
       viewBox="-30 -30 60 56"

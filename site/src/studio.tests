@@ -1,0 +1,60 @@
+import test_tabs { BrowserTab, css }
+import ./visits { glance, let_it_grow, open_studio }
+
+with test_tabs
+
+fn mist_knob() -> Text { css("[data-dial=mist] svg") }
+
+fn picture_width(tab: BrowserTab) -> Text? {
+  let_it_grow()
+  tab.attribute(css(".easel canvas"), "width")
+}
+
+test "Undo brings back the landscape from before a regrowth, and Redo the one after" {
+  tab = open_studio()
+  expect tab.is_disabled("Undo") and tab.is_disabled("Redo")
+  before = glance(tab)
+  tab.click("Regrow")
+  let_it_grow()
+  after = glance(tab)
+  tab.click("Undo")
+  let_it_grow()
+  expect glance(tab) == before and tab.is_disabled("Undo")
+  tab.press("ctrl+shift+z")
+  let_it_grow()
+  expect glance(tab) == after and after != before
+}
+
+test "a drag shows drafts, ends in a finished picture, and is one step for Undo" {
+  tab = open_studio()
+  tab.point_at(mist_knob(), 0.0, 0.0)
+  tab.pointer_down()
+  tab.point_at(mist_knob(), 0.0, -16.0)
+  tab.point_at(mist_knob(), 0.0, -32.0)
+  expect picture_width(tab) == "400"
+  tab.pointer_up()
+  expect picture_width(tab) == "1200"
+  tab.press("ctrl+z")
+  expect tab.value("Mist") == "55" and tab.is_disabled("Undo")
+}
+
+test "a drag that's interrupted still ends in a finished picture" {
+  tab = open_studio()
+  tab.finger_down(mist_knob(), 0.0, 0.0)
+  tab.finger_move(mist_knob(), 0.0, -32.0)
+  tab.cancel_touch()
+  expect tab.value("Mist") == "75" and picture_width(tab) == "1200"
+}
+
+test "an arrow key is a whole gesture" {
+  tab = open_studio()
+  tab.press_in("Mist", "right")
+  expect picture_width(tab) == "1200" and tab.is_enabled("Undo")
+}
+
+test "a choice that changes nothing leaves nothing to undo" {
+  tab = open_studio()
+  tab.click("1 mm")
+  tab.click(mist_knob())
+  expect tab.is_disabled("Undo")
+}
