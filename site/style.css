@@ -8,7 +8,7 @@
   --panel: light-dark(#fbf8f2, #272321);
 }
 
-body { background: var(--bench); }
+html, body { background: var(--bench); }
 canvas { display: block; width: 100%; aspect-ratio: 4 / 3; }
 
 .page { max-width: 110rem; margin-inline: auto; padding: 0 1.5rem 1rem; }
@@ -38,6 +38,17 @@ canvas { display: block; width: 100%; aspect-ratio: 4 / 3; }
 
 .controls { border-radius: 0.75rem; background: var(--panel); box-shadow: 0 1px 3px #0002; }
 
+.controls [role="tablist"] { display: flex; gap: 0; margin: 0; padding: 0; }
+.controls [role="tabpanel"] { display: block; margin: 0; padding: 0; }
+
+.controls [role="tab"] {
+  flex: 1;
+  justify-content: center;
+  height: 2.8rem;
+  font-size: 0.95rem;
+  font-weight: 600;
+}
+
 .group { display: grid; gap: 0.35rem; padding: 0.5rem 1rem 0.7rem; }
 .group + .group { border-top: 1px solid var(--border); }
 .group > header { display: flex; align-items: center; gap: 0.5rem; min-height: 1.8rem; }
@@ -55,6 +66,16 @@ canvas { display: block; width: 100%; aspect-ratio: 4 / 3; }
 }
 
 .choices [aria-pressed="true"] { border-color: var(--primary); box-shadow: 0 0 0 1px var(--primary); }
+
+.swatch {
+  display: inline-block;
+  flex: none;
+  width: 1.6em;
+  height: 1.6em;
+  border-radius: 0.3em;
+  box-shadow: inset 0 0 0 1px #8886;
+  print-color-adjust: exact;
+}
 
 @media screen and (max-width: 54rem) {
   .page { padding-inline: 0.75rem; }

@@ -2,9 +2,12 @@
 import icons { Icon }
 import site
 import widgets/shortcuts
+import widgets/tabs
 import ./studio
+import ./tour { Step }
 import ./ui/compose { ComposePanel }
 import ./ui/easel { Preview }
+import ./ui/inking { InksPanel }
 
 const config = site.Config { base: "./", wasm: ["site/src/landscape/landscape"] }
 
@@ -36,9 +39,29 @@ view Page() {
           <p class="waiting" role="status">"Growing the landscape…"</p>
         }
       </div>
-      <aside class="controls"><ComposePanel/></aside>
+      <Controls/>
     </main>
   </div>
+}
+
+view Controls() {
+  <aside class="controls">
+    <tabs.Tabs
+      id="steps"
+      aria-label="Steps"
+      items={Step.all}
+      selected={tour.step}
+      on.select={tour.go_to(value)}
+    >
+      view label(step) { {step.label} }
+    </tabs.Tabs>
+    <tabs.Panel id="steps">
+      match tour.step {
+        :compose => <ComposePanel/>
+        :inks => <InksPanel/>
+      }
+    </tabs.Panel>
+  </aside>
 }
 
 view Masthead() {

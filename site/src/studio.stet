@@ -7,6 +7,7 @@ import ./landscape/landscape { Landscape, Quality, Tool }
 import ./landscape/scene { Percent, Scene, Seed, SkyCut, seed_count }
 import ./pictures
 import ./rules/inks { InkOrder, Rgb }
+import ./shelf { InkSet, Paper }
 
 pub var current = Design {}
 
@@ -53,6 +54,7 @@ pub fn settle() {
 }
 
 fn change(make_change: fn(edit Design)) {
+  settle()
   var changed = @current
   make_change(edit changed)
   @current = changed
@@ -71,8 +73,14 @@ pub fn step_forward() {
   @current = @settled
 }
 
-// This is part of a gesture, so the caller has to `settle` afterward.
+// Turning and mixing are parts of a gesture, so the caller has to `settle` afterward.
 pub fn turn(dial: Dial, to: Percent) { dials.setting(edit @current.scene, dial) = to }
+
+pub fn mix(pot: Int, ink: Rgb) { @current.pots[pot] = ink }
+
+pub fn choose_inks(set: InkSet) { change(it => it.pots = set.pots()) }
+
+pub fn choose_paper(paper: Paper) { change(it => it.paper = paper) }
 
 pub fn cut_sky(cut: SkyCut) { change(it => it.scene.sky.cut = cut) }
 

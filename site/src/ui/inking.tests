@@ -1,0 +1,45 @@
+import test_tabs { css }
+import ../visits { color_at, glance, open_studio }
+
+with test_tabs
+
+test "a dark ink in the first pot is printed last, and the others move up" {
+  tab = open_studio()
+  before = glance(tab)
+  tab.click("Ink")
+  tab.type("Pot 1", "#000000")
+  expect tab.texts(css(".order li")) == [
+    "1 Apricot lightness 72",
+    "2 Madder lightness 51",
+    "3 Mulberry lightness 32",
+    "4 Indigo lightness 15",
+    "5 Lamp black mix lightness 0",
+  ]
+
+  old_colors = ["faf3e0", "f4d58d", "eba05f", "c4574a", "6b3a5b", "1f2440"]
+  new_colors = ["faf3e0", "eba05f", "c4574a", "6b3a5b", "1f2440", "000000"]
+  expect glance(tab).map(color => new_colors.find(color))
+    == before.map(color => old_colors.find(color))
+  expect before.all(color => old_colors.has(color)) and tab.value("Pot 1") == "#000000"
+}
+
+test "a set fills every pot, and Undo brings back an ink that it replaced" {
+  tab = open_studio()
+  tab.click("Ink")
+  tab.type("Pot 2", "#123456")
+  tab.click("Glacier")
+  expect tab.value("Pot 2") == "#8dbcc6" and tab.attribute("Glacier", "aria-pressed") == "true"
+  tab.click("Undo")
+  expect tab.value("Pot 2") == "#123456"
+}
+
+test "the paper shows through the sun, and inks that won't stand out get a warning" {
+  tab = open_studio()
+  tab.click("Ink")
+  expect tab.count(css(".warnings p")) == 0
+  tab.click("Buff")
+  tab.type("Pot 4", "#c4574a")
+  expect color_at(tab, 126.0, 24.0) == "e6d3ac"
+  expect tab.texts(css(".warnings p")).map(text => "{text.cut(',').0}")
+    == ["Ink 1 is about as light as the paper", "Inks 3 and 4 are almost equally light"]
+}
