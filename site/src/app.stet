@@ -3,10 +3,12 @@ import icons { Icon }
 import site
 import widgets/shortcuts
 import widgets/tabs
+import ./landscape/landscape { Landscape }
 import ./studio
 import ./tour { Step }
+import ./ui/carving { CarvePanel, StageStrip }
 import ./ui/compose { ComposePanel }
-import ./ui/easel { Preview }
+import ./ui/easel { Guide, Preview }
 import ./ui/inking { InksPanel }
 
 const config = site.Config { base: "./", wasm: ["site/src/landscape/landscape"] }
@@ -34,7 +36,7 @@ view Page() {
     <main class="bench">
       <div class="worktop">
         if studio.grown is some(grown) {
-          <Preview grown={grown}/>
+          <Worktop grown={grown}/>
         } else {
           <p class="waiting" role="status">"Growing the landscape…"</p>
         }
@@ -42,6 +44,13 @@ view Page() {
       <Controls/>
     </main>
   </div>
+}
+
+view Worktop(grown: Landscape) {
+  live is_carving = tour.step == :carve
+
+  if @is_carving { <Guide plan={grown.plan} stage={tour.stage}/> } else { <Preview grown={grown}/> }
+  <StageStrip plan={grown.plan} marked={if @is_carving { tour.stage } else { none }}/>
 }
 
 view Controls() {
@@ -59,6 +68,7 @@ view Controls() {
       match tour.step {
         :compose => <ComposePanel/>
         :inks => <InksPanel/>
+        :carve => if studio.grown is some(grown) { <CarvePanel plan={grown.plan}/> }
       }
     </tabs.Panel>
   </aside>

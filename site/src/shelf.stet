@@ -55,5 +55,5 @@ pub fn InkSet.pots(self) -> Pots { pigments(self).map(pigment => Rgb(pigment.cod
 pub table Paper | label: Str | code: u32 {
   white         | "White"    | 0xfefdfa
   cream         | "Cream"    | 0xfaf3e0
-  buff          | "Buff"     | 0xe6d3ac
+  buff          | "Buff"     | 0xf2e3c0
 }

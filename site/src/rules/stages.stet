@@ -35,6 +35,13 @@ pub fn paper_after(plan: Plan, stage: Int) -> List<Tone> {
   plan.tones.map(tone => min(tone, Tone(stage)))
 }
 
+// How much of the block is still raised after this many stages have been cut.
+pub fn raised_percent(plan: Plan, stage: Int) -> Int {
+  require plan.tones.size > 0
+
+  (100 * plan.tones.count(tone => tone >= stage) + plan.tones.size / 2) / plan.tones.size
+}
+
 // Each stage's raised area lies entirely within that of any stage before it, pixel for pixel.
 pub proof fn stages_nest(plan: Plan, earlier: Stage, later: Stage, at: Size) {
   require earlier < later and at < plan.tones.size

@@ -38,8 +38,9 @@ test "the paper shows through the sun, and inks that won't stand out get a warni
   tab.click("Ink")
   expect tab.count(css(".warnings p")) == 0
   tab.click("Buff")
+  tab.type("Pot 1", "#ffffff")
   tab.type("Pot 4", "#c4574a")
-  expect color_at(tab, 126.0, 24.0) == "e6d3ac"
+  expect color_at(tab, 126.0, 24.0) == "f2e3c0"
   expect tab.texts(css(".warnings p")).map(text => "{text.cut(',').0}")
     == ["Ink 1 is about as light as the paper", "Inks 3 and 4 are almost equally light"]
 }

@@ -1,0 +1,9 @@
+.group { gap: 0.6rem; padding-block: 0.75rem 0.9rem; }
+.proof { padding: 3%; box-shadow: 0 1px 4px #0004; }
+
+.strip { display: grid; grid-template-columns: repeat(5, minmax(0, 1fr)); gap: 2%; }
+.strip button { display: block; padding: 0; border-radius: 0; font-size: 0.8rem; text-align: start; }
+.strip span { display: block; overflow: hidden; padding-top: 0.3rem; text-overflow: ellipsis; white-space: nowrap; }
+.strip :global(canvas) { box-shadow: 0 1px 3px #0004; outline-offset: 2px; }
+.strip button:hover :global(canvas) { outline: 2px solid var(--muted-foreground); }
+.strip button[aria-pressed="true"] :global(canvas) { outline: 2px solid var(--primary); }

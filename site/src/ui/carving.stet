@@ -1,0 +1,68 @@
+// The third step, which walks through the stages one at a time.
+import icons { Icon }
+import ../ink_notes
+import ../pictures
+import ../rules/inks { ink_count }
+import ../rules/plan { Plan }
+import ../rules/stages { Stage }
+import ../studio
+import ../tour
+import ./canvas { Canvas }
+import ./guide { Instructions }
+import ./inking { Swatch }
+
+pub view CarvePanel(plan: Plan) {
+  <section class="group">
+    <header>
+      <Swatch color={studio.colors[tour.stage]}/>
+      <h2>"Stage {tour.stage}: {ink_notes.name(studio.colors[tour.stage])}"</h2>
+      <button
+        class="icon"
+        aria-label="Previous stage"
+        disabled={tour.stage == 1}
+        on.click={tour.move_stage(-1)}
+      >
+        <Icon name={icons.chevron_left}/>
+      </button>
+      <button
+        class="icon"
+        aria-label="Next stage"
+        disabled={tour.stage == ink_count}
+        on.click={tour.move_stage(1)}
+      >
+        <Icon name={icons.chevron_right}/>
+      </button>
+    </header>
+    <Instructions plan={plan} stage={tour.stage}/>
+  </section>
+  <section class="group">
+    <header><h2>"Your paper afterward"</h2></header>
+    <div class="proof" style.background-color="{studio.colors[0].color()}">
+      <Canvas
+        image={pictures.print(plan.shrunk(2), tour.stage, studio.colors)}
+        label="The paper after stage {tour.stage}"
+      />
+    </div>
+  </section>
+}
+
+// The print as it builds up. Each picture opens its stage's guide.
+pub view StageStrip(plan: Plan, marked: Stage?) {
+  live small = plan.shrunk(4)
+
+  <nav class="strip" aria-label="Stages">
+    for stage in 1..=ink_count {
+      ink = ink_notes.name(studio.colors[stage])
+      <button
+        class="plain"
+        aria-label="Stage {stage}: {ink}"
+        title="Open the carving guide"
+        aria-pressed={marked == Stage(stage)}
+        on.click={tour.show_stage(Stage(stage))}
+      >
+        <Canvas image={pictures.print(@small, stage, studio.colors)} label="After stage {stage}"/>
+        <span><b>"{stage} "</b>{ink}</span>
+      </button>
+    }
+  </nav>
+}

@@ -1,0 +1,55 @@
+import test_tabs { css }
+import ../landscape/landscape
+import ../landscape/scene { Scene }
+import ../visits { color_at, let_it_grow, open_studio }
+
+with test_tabs
+
+const tone_colors: List<Text> = ["faf3e0", "f4d58d", "eba05f", "c4574a", "6b3a5b", "1f2440"]
+
+table meaning(color: Str) -> Text {
+  "c42b1c" or "e8664f" => "cut "
+  "c9c2b4"             => "raised "
+  "ffffff"             => "gone "
+  else                 => "? "
+}
+
+// A point of each tone in the first landscape: the sun, its glow, the sky, two hills and a pine.
+const landmarks = [
+  (126.0, 26.0), (108.0, 30.0), (60.0, 12.0), (112.0, 71.0), (124.0, 93.5), (16.4, 125.0),
+]
+
+test "each guide cuts the tone before it, mirrored, and the paper gains that stage's ink" {
+  set_time_limit(120s)
+  tab = open_studio()
+  expect landmarks.map(((x, y)) => color_at(tab, x, y)) == tone_colors
+  tab.click("Carve")
+  expect tab.is_disabled("Previous stage")
+  for stage in 1..=5 {
+    if stage > 1 { tab.click("Next stage") }
+    expect landmarks.map(((x, y)) => meaning(color_at(tab, 200.0 - x, y))).join("")
+      == "gone ".repeat(stage - 1) + "cut " + "raised ".repeat(6 - stage)
+    for canvas in [".proof canvas", ".strip [aria-pressed=true] canvas"] {
+      expect landmarks.map(((x, y)) => color_at(tab, x, y, canvas: canvas))
+        == tone_colors[..stage] + [tone_colors[stage]].repeat(6 - stage)
+    }
+  }
+
+  expect tab.is_disabled("Next stage")
+}
+
+test "a stage's instructions name the right inks, and its shares match a count of the pixels" {
+  set_time_limit(120s)
+  tones = landscape.grow(Scene {}, :medium, :finished).plan.tones
+  before = (F64(tones.count(tone => tone >= 2)) / 10_800.0).round()
+  after = (F64(tones.count(tone => tone >= 3)) / 10_800.0).round()
+
+  tab = open_studio()
+  tab.click("1.5 mm")
+  tab.click("Stage 3: Madder")
+  let_it_grow()
+  expect tab.texts(css(".instructions li"))[..2] == [
+    "Cut away all that's striped, about {before - after}% of the block. Those places will stay Apricot.",
+    "Roll Madder over the {after}% that's still raised.",
+  ]
+}
