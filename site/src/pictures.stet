@@ -1,5 +1,7 @@
 // Turns plans into pixels for a canvas.
-import ./rules/inks { InkOrder, Rgb }
+import ./landscape/landscape { Landscape }
+import ./landscape/sketch { levels_per_tone }
+import ./rules/inks { InkOrder, Rgb, ink_count }
 import ./rules/plan { Plan }
 import ./rules/stages { Stage, Surface }
 
@@ -13,6 +15,42 @@ pub fn tone_colors(paper: Rgb, order: InkOrder) -> List<Rgb> { [paper] + order.i
 pub fn print(plan: Plan, stage: Int, colors: [Rgb]) -> Image {
   tones = stages.paper_after(plan, stage)
   image(plan, at => colors[tones[at]])
+}
+
+// The sketch as it would look if inks could blend.
+pub fn smooth(grown: Landscape, colors: [Rgb]) -> Image {
+  blends = List.filled_by(ink_count * levels_per_tone + 1, level => {
+    tone = level / levels_per_tone
+    blend(colors[tone], colors[min(tone + 1, ink_count)], level % levels_per_tone)
+  })
+
+  image(grown.plan, at => blends[grown.shades[at]])
+}
+
+fn blend(from: Rgb, to: Rgb, level: Int) -> Rgb {
+  Rgb {
+    red: blend_channel(from.red, to.red, level),
+    green: blend_channel(from.green, to.green, level),
+    blue: blend_channel(from.blue, to.blue, level),
+  }
+}
+
+fn blend_channel(from: Int, to: Int, level: Int) -> u8 {
+  u8(from + (to - from) * level / levels_per_tone)
+}
+
+const sliver_color = Rgb(0xff1a8c)
+
+const grays = [
+  Rgb(0xfafafa), Rgb(0xe2e2e2), Rgb(0xc6c6c6), Rgb(0xa4a4a4), Rgb(0x7c7c7c), Rgb(0x484848),
+]
+
+pub fn slivers(grown: Landscape) -> Image {
+  image(grown.plan, at => if grown.was_sliver(at) {
+    sliver_color
+  } else {
+    grays[grown.plan.tones[at]]
+  })
 }
 
 // These differ in lightness too, so that a guide can be read from a printer that has no color.

@@ -28,6 +28,17 @@ pub fn Tool.label(self) -> Text { "{@millimeters()} mm" }
 // slivers.
 pub data Landscape { shades: List<u8>, rough: Plan, plan: Plan }
 
+pub fn Landscape.was_sliver(self, at: Int) -> Bool { @rough.tones[at] != @plan.tones[at] }
+
+pub fn Landscape.sliver_percent(self) -> F64 {
+  var count = 0
+  for at in 0..@plan.tones.size {
+    if @was_sliver(at) { count += 1 }
+  }
+
+  100.0 * F64(count) / F64(@plan.tones.size)
+}
+
 // A draft has a ninth of the pixels, and is quick enough to follow a dial as it turns.
 pub table Quality | coarseness: Int {
   draft           | 3

@@ -21,3 +21,5 @@ figcaption {
   font-size: 0.82rem;
   line-height: 1.25;
 }
+
+figcaption p { flex: 1 1 10rem; margin: 0; }

@@ -5,19 +5,46 @@ import ../rules/inks { ink_count }
 import ../rules/plan { Plan }
 import ../rules/stages { Stage }
 import ../studio
+import ../tour { Lens }
 import ./canvas { Canvas }
 import ./guide { GuideCanvas, Legend }
 
 pub view Preview(grown: Landscape) {
+  live image = match tour.lens {
+    :sketch => pictures.smooth(grown, studio.colors)
+    :slivers => pictures.slivers(grown)
+    :print => pictures.print(grown.plan, ink_count, studio.colors)
+  }
+
   <figure class="easel">
     <div class="mount paper" style.background-color="{studio.colors[0].color()}">
-      <Canvas
-        image={pictures.print(grown.plan, ink_count, studio.colors)}
-        label="The finished print"
-      />
+      <Canvas image={@image} label={tour.lens.description}/>
     </div>
-    <figcaption>"The finished print is 20 × 15 cm."</figcaption>
+    <figcaption>
+      <Lenses/>
+      <p><Caption grown={grown}/></p>
+    </figcaption>
   </figure>
+}
+
+view Lenses() {
+  <div class="segmented" role="group" aria-label="What to show">
+    for lens in Lens.all {
+      <button class="small" aria-pressed={tour.lens == lens} on.click={tour.look_through(lens)}>
+        {lens.label}
+      </button>
+    }
+  </div>
+}
+
+view Caption(grown: Landscape) {
+  match tour.lens {
+    :sketch => "A block can't print these gradients, so they become gouge marks."
+    :slivers => {
+      "The pink {grown.sliver_percent().to_fixed(1)}% was thinner than {studio.current.tool.label()}, and has joined its neighbors."
+    }
+    :print => "The finished print, 20 × 15 cm"
+  }
 }
 
 pub view Guide(plan: Plan, stage: Stage) {
@@ -25,7 +52,7 @@ pub view Guide(plan: Plan, stage: Stage) {
     <div class="mount block"><GuideCanvas plan={plan} stage={stage}/></div>
     <figcaption>
       <Legend/>
-      <span class="muted">"This is the block, so it's mirrored."</span>
+      <span>"This is the block, so it's mirrored."</span>
     </figcaption>
   </figure>
 }
