@@ -50,7 +50,7 @@ view Worktop(grown: Landscape) {
   live is_carving = tour.step == :carve
 
   if @is_carving { <Guide plan={grown.plan} stage={tour.stage}/> } else { <Preview grown={grown}/> }
-  <StageStrip plan={grown.plan} marked={if @is_carving { tour.stage } else { none }}/>
+  <StageStrip plan={grown.plan} marked={if @is_carving { tour.stage } else { tour.printing }}/>
 }
 
 view Controls() {

@@ -1,4 +1,5 @@
 // Which part of the work is on show. None of this is part of the design.
+import ./rules/inks { ink_count }
 import ./rules/stages { Stage }
 
 pub table Step | label: Str {
@@ -23,7 +24,10 @@ pub fn go_to(next: Step) {
   look_through(:print)
 }
 
-pub fn look_through(next: Lens) { @lens = next }
+pub fn look_through(next: Lens) {
+  stop_printing()
+  @lens = next
+}
 
 pub fn show_stage(next: Stage) {
   @stage = next
@@ -31,3 +35,26 @@ pub fn show_stage(next: Stage) {
 }
 
 pub fn move_stage(change: Int) { show_stage(Stage.of(@stage + change) else @stage) }
+
+// The stage whose ink is being rolled on, while the print is shown building up.
+pub var printing: Stage? = none
+
+// The roller's animation in ui/easel.css ends a little before this.
+const time_per_stage = 1.6s
+
+pub action print_each_stage() {
+  restart if running
+
+  @lens = :print
+  for next in 1..=ink_count {
+    @printing = Stage(next)
+    await sleep(time_per_stage)
+  }
+
+  @printing = none
+}
+
+pub fn stop_printing() {
+  print_each_stage.stop()
+  @printing = none
+}

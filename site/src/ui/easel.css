@@ -23,3 +23,26 @@ figcaption {
 }
 
 figcaption p { flex: 1 1 10rem; margin: 0; }
+
+.pull { position: relative; }
+.fresh { position: absolute; inset: 0; animation: spread 1.2s ease-in-out both; }
+
+.roller {
+  position: absolute;
+  inset-block: -2.5%;
+  width: 6%;
+  translate: -50%;
+  border-radius: 0.5rem;
+  background-image: linear-gradient(90deg, #0005, #fff6 35%, #0000 60%, #0006);
+  box-shadow: 0.3rem 0.4rem 0.8rem #0006;
+  animation: roll 1.2s ease-in-out both, lift 0.2s 1.2s forwards;
+}
+
+@keyframes spread { from { clip-path: inset(0 100% 0 0); } to { clip-path: inset(0); } }
+@keyframes roll { from { left: 0; } to { left: 100%; } }
+@keyframes lift { to { opacity: 0; } }
+
+@media (prefers-reduced-motion: reduce) {
+  .fresh { animation: none; }
+  .roller { display: none; }
+}

@@ -1,4 +1,6 @@
 // The large picture.
+import icons { Icon }
+import ../ink_notes
 import ../landscape/landscape { Landscape }
 import ../pictures
 import ../rules/inks { ink_count }
@@ -18,13 +20,41 @@ pub view Preview(grown: Landscape) {
 
   <figure class="easel">
     <div class="mount paper" style.background-color="{studio.colors[0].color()}">
-      <Canvas image={@image} label={tour.lens.description}/>
+      if tour.printing is some(stage) {
+        <Pull key={stage} plan={grown.plan} stage={stage}/>
+      } else {
+        <Canvas image={@image} label={tour.lens.description}/>
+      }
     </div>
     <figcaption>
       <Lenses/>
       <p><Caption grown={grown}/></p>
+      <PlayButton/>
     </figcaption>
   </figure>
+}
+
+// One stage's ink, which is rolled across the paper over the inks before it.
+view Pull(plan: Plan, stage: Stage) {
+  <div class="pull">
+    <Canvas image={pictures.print(plan, stage - 1, studio.colors)} label="Before stage {stage}"/>
+    <div class="fresh">
+      <Canvas image={pictures.print(plan, stage, studio.colors)} label="Stage {stage} going on"/>
+    </div>
+    <div class="roller" style.background-color="{studio.colors[stage].color()}"></div>
+  </div>
+}
+
+view PlayButton() {
+  live is_playing = tour.printing is not none
+
+  <button
+    class="small"
+    on.click={if @is_playing { tour.stop_printing() } else { tour.print_each_stage() }}
+  >
+    <Icon name={if @is_playing { icons.square } else { icons.play }}/>
+    if @is_playing { "Stop" } else { "Watch it print" }
+  </button>
 }
 
 view Lenses() {
@@ -43,7 +73,11 @@ view Caption(grown: Landscape) {
     :slivers => {
       "The pink {grown.sliver_percent().to_fixed(1)}% was thinner than {studio.current.tool.label()}, and has joined its neighbors."
     }
-    :print => "The finished print, 20 × 15 cm"
+    :print => if tour.printing is some(stage) {
+      "Stage {stage}: cut, and then print {ink_notes.name(studio.colors[stage])}."
+    } else {
+      "The finished print, 20 × 15 cm"
+    }
   }
 }
 

@@ -1,6 +1,6 @@
-import test_tabs { css }
+import test_tabs { css, wait }
 import ../landscape/scene { Scene }
-import ../visits { glance, let_it_grow, open_studio }
+import ../visits { color_at, glance, let_it_grow, open_studio }
 
 with test_tabs
 
@@ -27,4 +27,27 @@ test "the slivers' caption gives their share for the chosen tool" {
   let_it_grow()
   percent = (F64(changed) / 10_800.0).to_fixed(1)
   expect tab.has_text(css("figcaption"), "The pink {percent}% was thinner than 2 mm")
+}
+
+test "the print builds up from bare paper, an ink at a time, and ends as the preview" {
+  tab = open_studio()
+  tab.click("Watch it print")
+  expect color_at(tab, 16.4, 125.0, canvas: ".pull > canvas") == "faf3e0"
+  expect color_at(tab, 16.4, 125.0, canvas: ".fresh canvas") == "f4d58d"
+  wait(3.3s)
+  expect tab.is_visible("Stage 3: cut, and then print Madder.")
+  expect color_at(tab, 16.4, 125.0, canvas: ".fresh canvas") == "c4574a"
+  wait(5s)
+  expect color_at(tab, 16.4, 125.0) == "1f2440" and tab.is_visible("Watch it print")
+}
+
+test "Stop ends the showing, and so does going to another step" {
+  tab = open_studio()
+  for interruption in ["Stop", "Ink"] {
+    tab.click("Watch it print")
+    expect tab.count(css(".pull")) == 1
+    tab.click(interruption)
+    wait(2s)
+    expect tab.count(css(".pull")) == 0
+  }
 }
