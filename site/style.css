@@ -8,7 +8,9 @@
   --panel: light-dark(#fbf8f2, #272321);
 }
 
-html, body { background: var(--bench); }
+@page { size: landscape; margin: 10mm; }
+@media screen { html, body { background: var(--bench); } }
+
 canvas { display: block; width: 100%; aspect-ratio: 4 / 3; }
 
 .page { max-width: 110rem; margin-inline: auto; padding: 0 1.5rem 1rem; }

@@ -32,6 +32,9 @@ live wanted = Request {
 pub var grown: Landscape? = none
 var grown_for: Request? = none
 
+// Whether `grown` is the current design at full size, and so is fit to carve from.
+pub live is_ready = @grown_for == @wanted and @wanted.quality == :finished
+
 // Each landscape is finished before the next is begun, so the picture keeps moving during a drag.
 task grow {
   loop {

@@ -18,5 +18,17 @@ fn put(image: Image, surface: HTMLCanvasElement) {
   surface.width = image.width
   surface.height = image.height
   pen = surface.get_context("2d") else return
-  pen.put_image_data(ImageData(Uint8ClampedArray(image.bytes), image.width, image.height), 0, 0)
+  pen.put_image_data(image_data(image), 0, 0)
+}
+
+pub fn download(image: Image, name: Str) {
+  surface = OffscreenCanvas(image.width, image.height)
+  pen = surface.get_context("2d") else panic("a new canvas has a 2D context")
+  pen.put_image_data(image_data(image), 0, 0)
+  png = await surface.convert_to_blob(type: "image/png")
+  Files.download(File([png], name, type: "image/png"))
+}
+
+fn image_data(image: Image) -> ImageData {
+  ImageData(Uint8ClampedArray(image.bytes), image.width, image.height)
 }

@@ -1,5 +1,7 @@
 .group { gap: 0.6rem; padding-block: 0.75rem 0.9rem; }
 .proof { padding: 3%; box-shadow: 0 1px 4px #0004; }
+.takeaways { grid-template-columns: 1fr 1fr; }
+.takeaways .primary { grid-column: 1 / -1; }
 
 .strip { display: grid; grid-template-columns: repeat(5, minmax(0, 1fr)); gap: 2%; }
 .strip button { display: block; padding: 0; border-radius: 0; font-size: 0.8rem; text-align: start; }

@@ -10,6 +10,7 @@ import ../tour
 import ./canvas { Canvas }
 import ./guide { Instructions }
 import ./inking { Swatch }
+import ./sheets { Sheets }
 
 pub view CarvePanel(plan: Plan) {
   <section class="group">
@@ -44,6 +45,32 @@ pub view CarvePanel(plan: Plan) {
       />
     </div>
   </section>
+  <Takeaways plan={plan}/>
+}
+
+view Takeaways(plan: Plan) {
+  var shows_sheets = false
+
+  fn save_guide() {
+    await canvas.download(pictures.guide(plan, tour.stage), "stage-{tour.stage}-mirrored-guide.png")
+  }
+
+  fn save_print() {
+    await canvas.download(pictures.print(plan, ink_count, studio.colors), "finished-print.png")
+  }
+
+  <section class="group takeaways">
+    <button class="primary" on.click={@shows_sheets = true}>
+      <Icon name={icons.printer}/>"Print all five guides"
+    </button>
+    <button disabled={not studio.is_ready} on.click={await save_guide()}>
+      <Icon name={icons.download}/>"Save this guide"
+    </button>
+    <button disabled={not studio.is_ready} on.click={await save_print()}>
+      <Icon name={icons.download}/>"Save the print"
+    </button>
+  </section>
+  if @shows_sheets { <Sheets on.close={@shows_sheets = false}/> }
 }
 
 // The print as it builds up. Each picture opens its stage's guide.

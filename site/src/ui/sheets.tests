@@ -1,0 +1,61 @@
+import test_tabs { css }
+import ../visits { color_at, let_it_grow, open_studio }
+
+with test_tabs
+
+test "each stage has a sheet with its own guide, which prints at the block's real size" {
+  set_time_limit(120s)
+  tab = open_studio()
+  tab.click("Carve")
+  tab.click("Print all five guides")
+  tab.set_printing(true)
+  expect tab.texts(css(".leaf h2")) == [
+    "One Block, Five Inks",
+    "Stage 1 of 5: Naples yellow",
+    "Stage 2 of 5: Apricot",
+    "Stage 3 of 5: Madder",
+    "Stage 4 of 5: Mulberry",
+    "Stage 5 of 5: Indigo",
+  ]
+
+  pixels_per_mm = 96.0 / 25.4
+  for box in tab.bounding_boxes(css(".leaf > canvas")) {
+    expect box.width.is_near(200.0 * pixels_per_mm, 0.1)
+      and box.height.is_near(150.0 * pixels_per_mm, 0.1)
+  }
+
+  expect tab.bounding_boxes(css(".ruler")).all(box => box.width.is_near(50.0 * pixels_per_mm, 0.1))
+
+  // This part of the sky takes the second ink, so it stands until stage 3 cuts it.
+  sky = [1, 2, 4, 5].map(
+    stage => color_at(tab, 140.0, 12.0, canvas: "[data-stage='{stage}'] > canvas")
+  )
+  expect sky == ["c9c2b4", "c9c2b4", "ffffff", "ffffff"]
+}
+
+test "a guide and the print are saved as PNG files at full size" {
+  set_time_limit(120s)
+  tab = open_studio()
+  tab.click("Stage 4: Mulberry")
+  tab.click("Save this guide")
+  tab.click("Save the print")
+  let_it_grow()
+  files = tab.downloads()
+  expect files.map(file => file.name) == ["stage-4-mirrored-guide.png", "finished-print.png"]
+  for file in files {
+    expect file.body[1..].starts_with("PNG")
+      and file.body.be32(16) == 1200
+      and file.body.be32(20) == 900
+  }
+
+  expect files[0].body != files[1].body
+}
+
+test "an earlier landscape can't be saved while a new one is growing" {
+  tab = open_studio()
+  tab.click("Carve")
+  tab.click("Regrow")
+  expect tab.is_disabled("Save this guide") and tab.is_disabled("Save the print")
+  let_it_grow()
+  expect tab.is_enabled("Save this guide")
+}
