@@ -3,6 +3,8 @@ import icons { Icon }
 import site
 import widgets/shortcuts
 import widgets/tabs
+import widgets/toasts
+import ./keeping
 import ./landscape/landscape { Landscape }
 import ./studio
 import ./tour { Step }
@@ -43,6 +45,7 @@ view Page() {
       </div>
       <Controls/>
     </main>
+    <toasts.ToastList/>
   </div>
 }
 
@@ -98,6 +101,14 @@ view Masthead() {
         on.click={studio.step_forward()}
       >
         <Icon name={icons.redo_2}/>
+      </button>
+      <button
+        class="ghost icon"
+        aria-label="Copy a link"
+        title="Copy a link to this print"
+        on.click={keeping.copy_link(studio.current)}
+      >
+        <Icon name={icons.link}/>
       </button>
       <button title="Turn every dial at random" on.click={studio.surprise()}>
         <Icon name={icons.dices}/>"Surprise me"

@@ -1,7 +1,8 @@
-// All that someone has chosen for a print.
+// All that someone has chosen for a print, and the short code that keeps it in a link.
+import ./dials { Dial, Layer }
 import ./landscape/landscape { Tool }
-import ./landscape/scene { Scene }
-import ./rules/inks { Pots }
+import ./landscape/scene { Percent, Scene, Seed, SkyCut }
+import ./rules/inks { Pots, Rgb, ink_count }
 import ./shelf { InkSet, Paper }
 
 pub data Design {
@@ -9,4 +10,48 @@ pub data Design {
   tool: Tool = :fine,
   pots: Pots = InkSet.sundown.pots(),
   paper: Paper = :cream,
+}
+
+// People keep these codes, so the order of the parts and of the dials mustn't change.
+pub fn Design.code(self) -> Text {
+  seeds = "{@scene.sky.seed}-{@scene.hills.seed}-{@scene.water.seed}-{@scene.woods.seed}"
+  settings = Dial.all.map(dial => "{dials.setting(@scene, dial)}").join("-")
+  pots = @pots.map(ink => "{ink.red.hex(2)}{ink.green.hex(2)}{ink.blue.hex(2)}").join("-")
+  "{seeds}_{settings}_{@scene.sky.cut.name}_{@tool.name}_{pots}_{@paper.name}"
+}
+
+pub fn from_code(code: Str) -> Design? {
+  [seeds, settings, cut, tool, pots, paper] = code.split('_').list() else return none
+  Design {
+    scene: try read_scene(seeds, settings, cut),
+    tool: try Tool.from_name(tool),
+    pots: try read_pots(pots),
+    paper: try Paper.from_name(paper),
+  }
+}
+
+fn read_scene(seeds: Str, settings: Str, cut: Str) -> Scene? {
+  var scene = Scene {}
+  scene.sky.cut = try SkyCut.from_name(cut)
+  for index, seed in try read_numbers(seeds, Layer.all.size) {
+    dials.regrow(edit scene, Layer.all[index], try Seed.of(seed))
+  }
+
+  for index, setting in try read_numbers(settings, Dial.all.size) {
+    dials.setting(edit scene, Dial.all[index]) = try Percent.of(setting)
+  }
+
+  scene
+}
+
+fn read_pots(text: Str) -> Pots? {
+  codes = try read_numbers(text, ink_count, radix: 16)
+  if codes.any(code => code > 0xffffff) { return none }
+  Pots.of(codes.map(code => Rgb(u32(code))))
+}
+
+fn read_numbers(text: Str, count: Int, radix: Int = 10) -> List<Int>? {
+  var numbers = List<Int>()
+  for digits in text.split('-') { numbers.push(try Int.of(try digits.parse_digits(radix))) }
+  if numbers.size == count { numbers } else { none }
 }

@@ -3,6 +3,7 @@ import worker
 import extra/undo
 import ./design { Design }
 import ./dials { Dial, Layer }
+import ./keeping
 import ./landscape/landscape { Landscape, Quality, Tool }
 import ./landscape/scene { Percent, Scene, Seed, SkyCut, seed_count }
 import ./pictures
@@ -37,6 +38,7 @@ pub live is_ready = @grown_for == @wanted and @wanted.quality == :finished
 
 // Each landscape is finished before the next is begun, so the picture keeps moving during a drag.
 task grow {
+  open()
   loop {
     await until @grown_for != @wanted
     request = @wanted
@@ -49,11 +51,22 @@ fn landscape_for(request: Request) -> Landscape {
   landscape.grow(request.scene, request.tool, request.quality)
 }
 
+// The saved design is read only here, so another tab can't change a guide that's being carved from.
+// A link's design goes on top of it, where Undo can take it off again.
+fn open() {
+  own = keeping.saved()
+  linked = keeping.linked()
+  if linked is not none and own is some(earlier) { @history.record(earlier) }
+  @settled = linked else own else Design {}
+  @current = @settled
+}
+
 // Ends a gesture, which becomes one step for Undo.
 pub fn settle() {
   if @current == @settled { return }
   @history.record(@settled)
   @settled = @current
+  keeping.save(@settled)
 }
 
 fn change(make_change: fn(edit Design)) {
@@ -68,12 +81,14 @@ pub fn step_back() {
   settle()
   @history.undo(edit @settled)
   @current = @settled
+  keeping.save(@settled)
 }
 
 pub fn step_forward() {
   settle()
   @history.redo(edit @settled)
   @current = @settled
+  keeping.save(@settled)
 }
 
 // Turning and mixing are parts of a gesture, so the caller has to `settle` afterward.

@@ -1,8 +1,8 @@
 // Helpers for the page tests.
 import test_tabs { BrowserTab, TestColor, css, open_tab, wait }
 
-pub fn open_studio(address: Str = "/") -> BrowserTab {
-  tab = open_tab(address)
+pub fn open_studio(address: Str = "/", browser: Str = "tab") -> BrowserTab {
+  tab = open_tab(address, browser: browser)
   let_it_grow()
   tab
 }

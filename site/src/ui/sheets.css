@@ -21,7 +21,8 @@
 .margin p { margin: 0; color: inherit; }
 .ink { display: flex; align-items: center; gap: 2mm; }
 
-.foot { flex-wrap: wrap; justify-content: space-between; }
+.foot { flex-wrap: wrap; row-gap: 1mm; justify-content: space-between; }
+.foot small { overflow-wrap: anywhere; }
 .ruler { width: 50mm; border: 0.3mm solid; border-top: none; text-align: center; }
 
 @media screen {

@@ -2,6 +2,7 @@
 import icons { Icon }
 import widgets/dialog
 import ../ink_notes
+import ../keeping
 import ../pictures
 import ../rules/inks { ink_count }
 import ../rules/plan { Plan }
@@ -47,7 +48,10 @@ view Cover(plan: Plan) {
         "Tape down one corner for the block and another for the paper, so that every ink lands in the same place."
       </p>
     </div>
-    <div class="foot">"This is the finished print, so don't carve from it."</div>
+    <div class="foot">
+      "This is the finished print, so don't carve from it. To open it again:"
+      <small>{keeping.link_to(studio.current)}</small>
+    </div>
   </article>
 }
 

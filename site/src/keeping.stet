@@ -1,0 +1,46 @@
+// Keeps the design between visits, and in links.
+import browser
+import router
+import storage
+import widgets/toasts
+import ./design { Design }
+
+live saved_code = storage.slot<Text>("design", "")
+
+pub fn saved() -> Design? { design.from_code(@saved_code.value) }
+
+pub fn save(chosen: Design) {
+  @saved_code.set(chosen.code())
+
+  // Otherwise a reload would go back to the link's design.
+  if router.query("print") is not none { router.replace("?") }
+}
+
+// The design in the link that opened the page, if it has one.
+pub fn linked() -> Design? {
+  found = design.from_code(try router.query("print"))
+  if found is none {
+    toasts.show(
+      "That link is incomplete, so this isn't the print that it was for.",
+      kind: :warning,
+      duration: 0s,
+    )
+  }
+
+  found
+}
+
+var page_address = "{window.location.origin}{window.location.pathname}"
+
+pub fn link_to(chosen: Design) -> Text { "{@page_address}?print={chosen.code()}" }
+
+pub action copy_link(chosen: Design) {
+  skip if running
+
+  link = link_to(chosen)
+  if await Clipboard.write(link) {
+    toasts.show("Copied a link to this print.", kind: :success)
+  } else {
+    toasts.show("This browser wouldn't copy the link, which is {link}", duration: 0s)
+  }
+}

@@ -1,0 +1,46 @@
+import test_tabs { css }
+import ./visits { glance, let_it_grow, open_studio }
+
+with test_tabs
+
+test "a reload keeps the design, as Undo left it" {
+  tab = open_studio()
+  tab.press_in("Mist", "right")
+  tab.click("3 mm")
+  tab.click("Undo")
+  tab.reload()
+  expect tab.value("Mist") == "56" and tab.attribute("1 mm", "aria-pressed") == "true"
+}
+
+test "a link shows a friend the same print, and Undo gives her back her own" {
+  set_time_limit(120s)
+  tab = open_studio()
+  tab.click("Surprise me")
+  tab.click("Copy a link")
+  let_it_grow()
+  link = tab.copied() else ""
+
+  friend = open_studio(browser: "friend")
+  friend.press_in("Bank", "end")
+  friend.visit("/?{link.cut('?').1 else ""}")
+  let_it_grow()
+  expect glance(friend) == glance(tab)
+  friend.click("Undo")
+  friend.reload()
+  expect friend.value("Bank") == "100"
+}
+
+test "a broken link says so" {
+  tab = open_studio("/?print=3-1-1")
+  expect tab.has_text(css(".toast"), "That link is incomplete")
+}
+
+test "play in a second tab doesn't change the guide that someone is carving from" {
+  set_time_limit(120s)
+  tab = open_studio()
+  tab.click("Stage 3: Madder")
+  before = glance(tab)
+  open_studio().click("Surprise me")
+  let_it_grow()
+  expect glance(tab) == before
+}
