@@ -13,7 +13,16 @@
 
 canvas { display: block; width: 100%; aspect-ratio: 4 / 3; }
 
-.page { max-width: 110rem; margin-inline: auto; padding: 0 1.5rem 1rem; }
+h2, h3 { font-family: var(--font-heading); }
+
+/* The picture is as large as it can be while it and the stages below it fit the window. */
+.page {
+  --picture-width: max(36rem, (100dvh - 10.25rem) * 1.1);
+  --controls-width: 23.5rem;
+  max-width: calc(var(--picture-width) + var(--controls-width) + 4.5rem);
+  margin-inline: auto;
+  padding: 0 1.5rem 1rem;
+}
 
 .masthead {
   display: flex;
@@ -29,13 +38,11 @@ canvas { display: block; width: 100%; aspect-ratio: 4 / 3; }
 
 .bench {
   display: grid;
-  grid-template-columns: minmax(0, 1fr) 23.5rem;
+  grid-template-columns: minmax(0, 1fr) var(--controls-width);
   align-items: start;
   gap: 1.5rem;
 }
 
-/* The picture is as large as it can be while it and the stages below it fit the window. */
-.worktop { width: min(100%, max(36rem, (100dvh - 16.5rem) * 4 / 3)); margin-inline: auto; }
 .waiting { display: grid; place-items: center; aspect-ratio: 4 / 3; }
 
 .controls { border-radius: 0.75rem; background: var(--panel); box-shadow: 0 1px 3px #0002; }
@@ -80,6 +87,13 @@ canvas { display: block; width: 100%; aspect-ratio: 4 / 3; }
 }
 
 @media screen and (max-width: 54rem) {
-  .page { padding-inline: 0.75rem; }
+  .page { max-width: 38rem; padding-inline: 0.75rem; }
   .bench { grid-template-columns: minmax(0, 1fr); gap: 0.75rem; }
+}
+
+/* On an upright phone the picture stays in view while the dials scroll under it. */
+@media screen and (max-width: 54rem) and (min-height: 40rem) and (orientation: portrait) {
+  html { scroll-padding-top: min(76vw, 29rem); }
+  .worktop, .easel { display: contents; }
+  .page .easel .mount { position: sticky; top: 0; z-index: 2; }
 }

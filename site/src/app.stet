@@ -12,6 +12,7 @@ import ./ui/carving { CarvePanel, StageStrip }
 import ./ui/compose { ComposePanel }
 import ./ui/easel { Guide, Preview }
 import ./ui/inking { InksPanel }
+import ./ui/primer { NextStep, Primer }
 
 const config = site.Config { base: "./", wasm: ["site/src/landscape/landscape"] }
 
@@ -44,6 +45,7 @@ view Page() {
         }
       </div>
       <Controls/>
+      <Primer/>
     </main>
     <toasts.ToastList/>
   </div>
@@ -69,8 +71,14 @@ view Controls() {
     </tabs.Tabs>
     <tabs.Panel id="steps">
       match tour.step {
-        :compose => <ComposePanel/>
-        :inks => <InksPanel/>
+        :compose => {
+          <ComposePanel/>
+          <NextStep hint="Drag a dial up or down." label="Choose inks" step={:inks}/>
+        }
+        :inks => {
+          <InksPanel/>
+          <NextStep hint="The preview is of opaque inks." label="See the guides" step={:carve}/>
+        }
         :carve => if studio.grown is some(grown) { <CarvePanel plan={grown.plan}/> }
       }
     </tabs.Panel>

@@ -41,7 +41,7 @@ fn paint_boughs(edit picture: Sketch, tree: Tree, tier: Int, tiers: Int, tool: G
       top = apex + spacing * mix(1.3, 1.55, chance) * (1.0 - (1.0 - out).pow(1.7))
       fringe = ((column.x - tree.x).abs() / (1.3 * tool.pitch())).floor_mod(1.0)
       bottom = apex + spacing * (1.55 + 0.25 * fringe)
-      glint = (if side == tree.sunward { 0.3 } else { 0.13 }) * spacing * dome(2.0 * out - 1.1)
+      glint = (if side == tree.sunward { 0.4 } else { 0.24 }) * spacing * dome(2.0 * out - 1.1)
       picture.paint(column, top, bottom, y => {
         is_lit = tier > 0 and 0.0 < y - top - 1.3 * rim(tool) < glint and y < bottom - rim(tool)
         if is_lit { Paint { shade: 4.0 } } else { darkest }

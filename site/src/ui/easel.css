@@ -46,3 +46,8 @@ figcaption p { flex: 1 1 10rem; margin: 0; }
   .fresh { animation: none; }
   .roller { display: none; }
 }
+
+@media (max-width: 34rem) {
+  figcaption { padding-block: 0; }
+  figcaption p { order: 1; flex-basis: 100%; }
+}
