@@ -44,3 +44,13 @@ test "play in a second tab doesn't change the guide that someone is carving from
   let_it_grow()
   expect glance(tab) == before
 }
+
+test "looking at a link doesn't replace the saved design, even after a Redo that does nothing" {
+  tab = open_studio()
+  tab.press_in("Bank", "end")
+  tab.visit("/?print={Design {}.code()}")
+  expect tab.value("Bank") == "55"
+  tab.press("ctrl+shift+z")
+  tab.visit("/")
+  expect tab.value("Bank") == "100"
+}

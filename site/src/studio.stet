@@ -65,6 +65,10 @@ fn open() {
 pub fn settle() {
   if @current == @settled { return }
   @history.record(@settled)
+  keep_current()
+}
+
+fn keep_current() {
   @settled = @current
   keeping.save(@settled)
 }
@@ -79,16 +83,12 @@ fn change(make_change: fn(edit Design)) {
 
 pub fn step_back() {
   settle()
-  @history.undo(edit @settled)
-  @current = @settled
-  keeping.save(@settled)
+  if @history.undo(edit @current) { keep_current() }
 }
 
 pub fn step_forward() {
   settle()
-  @history.redo(edit @settled)
-  @current = @settled
-  keeping.save(@settled)
+  if @history.redo(edit @current) { keep_current() }
 }
 
 // Turning and mixing are parts of a gesture, so the caller has to `settle` afterward.

@@ -58,3 +58,13 @@ test "a choice that changes nothing leaves nothing to undo" {
   tab.click(mist_knob())
   expect tab.is_disabled("Undo")
 }
+
+test "leaving for the guides in the middle of a drag doesn't leave them as drafts" {
+  tab = open_studio()
+  tab.point_at(mist_knob(), 0.0, 0.0)
+  tab.pointer_down()
+  tab.point_at(mist_knob(), 0.0, -32.0)
+  tab.press_in("Stage 2: Apricot", "enter")
+  tab.pointer_up()
+  expect picture_width(tab) == "1200" and tab.is_enabled("Save this guide")
+}

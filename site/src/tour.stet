@@ -1,6 +1,7 @@
 // Which part of the work is on show. None of this is part of the design.
 import ./rules/inks { ink_count }
 import ./rules/stages { Stage }
+import ./studio
 
 pub table Step | label: Str {
   compose      | "Compose"
@@ -20,6 +21,8 @@ pub var step = Step.compose
 pub var stage: Stage = 1
 
 pub fn go_to(next: Step) {
+  // A dial that's still held goes away with its step, and would never report its release.
+  studio.settle()
   @step = next
   look_through(:print)
 }

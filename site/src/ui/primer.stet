@@ -31,6 +31,8 @@ pub view Primer() {
 pub view NextStep(hint: Str, label: Str, step: Step) {
   <footer class="group next">
     <small class="muted">{hint}</small>
-    <button class="small" on.click={tour.go_to(step)}>{label}<Icon name={icons.arrow_right}/></button>
+    <button class="small" on.click={tour.go_to(step)}>
+      {label}<Icon name={icons.arrow_right}/>
+    </button>
   </footer>
 }
