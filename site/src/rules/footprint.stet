@@ -45,6 +45,8 @@ fn is_in_disc(x: Int, y: Int, diameter: Int) -> Bool { reach(x, y, diameter) <= 
 // A pixel is wide if the disc can cover it while lying wholly on one tone. This marks every pixel
 // of each such disc that overlaps `area`.
 pub fn Footprint.mark_wide(self, plan: Plan, area: Area, edit is_wide: [Bool]) {
+  claim every at in 0..is_wide.size { is_wide[at] or not (old is_wide)[at] }
+
   left = max(area.left - @diameter + 1, 0)
   right = min(area.right, plan.width - @diameter + 1)
   for y in max(area.top - @diameter + 1, 0)..min(area.bottom, plan.height - @diameter + 1) {

@@ -29,6 +29,13 @@ pub fn without_slivers(take plan: Plan, tool_width: Int) -> Plan {
 
 // Makes one pass in reading order, and returns whether it found any sliver.
 fn join_each_sliver(edit plan: Plan, tip: Footprint, edit is_wide: [Bool]) -> Bool {
+  // A pixel that has been found to be wide is never changed.
+  claim every at in 0..is_wide.size {
+    if (old is_wide)[at] {
+      is_wide[at] and plan.tones.get(at) == (old plan).tones.get(at)
+    }
+  }
+
   var has_joined = false
   var found_from = List.filled(plan.tones.size, i32(-1))
   for start in 0..plan.tones.size {
@@ -49,6 +56,9 @@ fn join_each_sliver(edit plan: Plan, tip: Footprint, edit is_wide: [Bool]) -> Bo
 
 // Finds the piece that holds the thin pixel `start`, and notes `start` for each of its pixels.
 fn piece_at(plan: Plan, is_wide: [Bool], start: Int, edit found_from: [i32]) -> Piece {
+  proved require is_wide.get(start) == false
+  claim every at in result.pixels { is_wide.get(at) == false }
+
   var piece = Piece { pixels: [start], outline: [] }, done = 0
   found_from[start] = i32(start)
   while piece.pixels.get(done) is some(at) {
