@@ -78,14 +78,14 @@ fn paint_cloud(edit picture: Sketch, cloud: Cloud, light: Sun, tool: Gouge) {
     (puff.x - light.x).hypot(cloud.base - puff.radius / 2.0 - light.y) < sun_radius + 8.0
   })
 
-  body = if is_backlit { 2.0 } else { 0.0 }
+  (body, underside) = if is_backlit { (3.0, 2.62) } else { (0.0, 0.36) }
   for puff in cloud.puffs {
     half_width = 0.6 * puff.radius + 5.0
     for column in picture.columns(puff.x - half_width, puff.x + half_width) {
       bulge = dome((column.x - puff.x) / half_width)
       picture.paint(column, cloud.base - puff.radius * bulge, cloud.base + bulge, y => {
         Paint {
-          shade: body + 0.36 * ease(cloud.base - 9.0, cloud.base - 3.0, y),
+          shade: mix(body, underside, ease(cloud.base - 9.0, cloud.base - 3.0, y)),
           grain: tool.grain(cloud.seed, column.x, y - cloud.base + tool.pitch() * 0.7),
         }
       })
