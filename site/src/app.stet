@@ -1,10 +1,9 @@
 // A page that plans a reduction print: five inks from one block, which is gradually cut away.
-import icons { Icon }
 import site
 import widgets/shortcuts
 import widgets/tabs
 import widgets/toasts
-import ./keeping
+import widgets/tooltips
 import ./landscape/landscape { Landscape }
 import ./studio
 import ./tour { Step }
@@ -12,6 +11,7 @@ import ./ui/carving { CarvePanel, StageStrip }
 import ./ui/compose { ComposePanel }
 import ./ui/easel { Guide, Preview }
 import ./ui/inking { InksPanel }
+import ./ui/masthead { Masthead }
 import ./ui/primer { NextStep, Primer }
 
 const config = site.Config { base: "./", wasm: ["site/src/landscape/landscape"] }
@@ -48,6 +48,7 @@ view Page() {
       <Primer/>
     </main>
     <toasts.ToastList/>
+    <tooltips.Tooltips/>
   </div>
 }
 
@@ -83,47 +84,4 @@ view Controls() {
       }
     </tabs.Panel>
   </aside>
-}
-
-view Masthead() {
-  <header class="masthead">
-    <hgroup>
-      <h1>"One Block, Five Inks"</h1>
-      <p>"Grow a landscape, and print it from one block that you cut away between colors."</p>
-    </hgroup>
-    <div class="row">
-      <button
-        class="ghost icon"
-        aria-label="Undo"
-        title="Undo"
-        disabled={not studio.can_undo}
-        on.click={studio.step_back()}
-      >
-        <Icon name={icons.undo_2}/>
-      </button>
-      <button
-        class="ghost icon"
-        aria-label="Redo"
-        title="Redo"
-        disabled={not studio.can_redo}
-        on.click={studio.step_forward()}
-      >
-        <Icon name={icons.redo_2}/>
-      </button>
-      <button
-        class="ghost icon"
-        aria-label="Copy a link"
-        title="Copy a link to this print"
-        on.click={keeping.copy_link(studio.current)}
-      >
-        <Icon name={icons.link}/>
-      </button>
-      <button title="Turn every dial at random" on.click={studio.surprise()}>
-        <Icon name={icons.dices}/>"Surprise me"
-      </button>
-      <button class="primary" title="New shapes from the same dials" on.click={studio.regrow_all()}>
-        <Icon name={icons.sprout}/>"Regrow"
-      </button>
-    </div>
-  </header>
 }

@@ -83,7 +83,7 @@ pub view StageStrip(plan: Plan, marked: Stage?) {
       <button
         class="plain"
         aria-label="Stage {stage}: {ink}"
-        title="Open the carving guide"
+        data-tip="Open the carving guide"
         aria-pressed={marked == Stage(stage)}
         on.click={tour.show_stage(Stage(stage))}
       >

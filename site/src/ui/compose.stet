@@ -19,7 +19,7 @@ view LayerDials(layer: Layer) {
       <button
         class="ghost icon small"
         aria-label="Regrow the {layer.name}"
-        title="Regrow the {layer.name}"
+        data-tip="Regrow the {layer.name}"
         on.click={studio.regrow(layer)}
       >
         <Icon name={icons.refresh_cw}/>

@@ -1,5 +1,6 @@
 // The large picture.
 import icons { Icon }
+import extra/zoomable { Zoomable }
 import ../ink_notes
 import ../landscape/landscape { Landscape }
 import ../pictures
@@ -83,7 +84,9 @@ view Caption(grown: Landscape) {
 
 pub view Guide(plan: Plan, stage: Stage) {
   <figure class="easel">
-    <div class="mount block"><GuideCanvas plan={plan} stage={stage}/></div>
+    <div class="mount block">
+      <Zoomable label="Carving guide" most={4.0}><GuideCanvas plan={plan} stage={stage}/></Zoomable>
+    </div>
     <figcaption>
       <Legend/>
       <span>"This is the block, so it's mirrored."</span>

@@ -51,3 +51,14 @@ test "Stop ends the showing, and so does going to another step" {
     expect tab.count(css(".pull")) == 0
   }
 }
+
+test "a guide can be enlarged, and stays so from one stage to the next" {
+  tab = open_studio()
+  canvas = css(".easel canvas")
+  whole = tab.bounding_box(canvas).width
+  tab.click("Carve")
+  tab.click("Zoom in")
+  tab.click("Next stage")
+  wait(1s)
+  expect tab.bounding_box(canvas).width.is_near(2.0 * whole, 1.0)
+}
