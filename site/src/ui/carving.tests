@@ -53,3 +53,30 @@ test "a stage's instructions name the right inks, and its shares match a count o
     "Roll Madder over the {after}% that's still raised.",
   ]
 }
+
+test "a sliver has joined its neighbor in the preview, the guide and the sheets" {
+  set_time_limit(120s)
+  grown = landscape.grow(Scene {}, :widest, :finished)
+
+  // This finds the middle of a patch that was sketched in the first ink and has joined the second.
+  nearby = [0, -3, 3, -3600, 3600, -3603, -3597, 3597, 3603]
+  at = List.filled_by(500_000, index => index + 36_000).first_where(middle => {
+    nearby.all(
+      step => grown.rough.tones[middle + step] == 1 and grown.plan.tones[middle + step] == 2
+    )
+  }) else panic("the widest tool leaves large slivers")
+
+  (x, y) = (F64(at % 1200) / 6.0, F64(at / 1200) / 6.0)
+
+  tab = open_studio()
+  tab.click("3 mm")
+  let_it_grow()
+  expect color_at(tab, x, y) == tone_colors[2]
+  tab.click("Slivers")
+  expect color_at(tab, x, y) == "ff1a8c"
+  tab.click("Stage 2: Apricot")
+  expect meaning(color_at(tab, 200.0 - x, y)) == "raised "
+  expect color_at(tab, x, y, canvas: ".proof canvas") == tone_colors[2]
+  tab.click("Print all five guides")
+  expect meaning(color_at(tab, 200.0 - x, y, canvas: "[data-stage='2'] > canvas")) == "raised "
+}

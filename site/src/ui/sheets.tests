@@ -59,3 +59,17 @@ test "an earlier landscape can't be saved while a new one is growing" {
   let_it_grow()
   expect tab.is_enabled("Save this guide")
 }
+
+test "the guide that's saved follows the stage, and the print doesn't" {
+  set_time_limit(120s)
+  tab = open_studio()
+  for stage in ["Stage 2: Apricot", "Stage 5: Indigo"] {
+    tab.click(stage)
+    tab.click("Save this guide")
+    tab.click("Save the print")
+  }
+
+  let_it_grow()
+  saved = tab.downloads().map(file => file.body)
+  expect saved[0] != saved[2] and saved[1] == saved[3]
+}
