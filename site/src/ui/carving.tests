@@ -80,3 +80,13 @@ test "a sliver has joined its neighbor in the preview, the guide and the sheets"
   tab.click("Print all five guides")
   expect meaning(color_at(tab, 200.0 - x, y, canvas: "[data-stage='2'] > canvas")) == "raised "
 }
+
+test "the legend names each of the guide's colors" {
+  tab = open_studio()
+  tab.click("Carve")
+  expect tab.texts(css(".legend li")) == ["Cut away now", "Leave raised", "Already gone"]
+  for index, color in ["196, 43, 28", "201, 194, 180", "255, 255, 255"] {
+    style = tab.attribute(css(".legend li:nth-child({index + 1}) .swatch"), "style") else ""
+    expect style.contains(color)
+  }
+}

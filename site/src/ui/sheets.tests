@@ -73,3 +73,17 @@ test "the guide that's saved follows the stage, and the print doesn't" {
   saved = tab.downloads().map(file => file.body)
   expect saved[0] != saved[2] and saved[1] == saved[3]
 }
+
+test "the cover lists the chosen tool, and the inks in printing order" {
+  set_time_limit(120s)
+  tab = open_studio()
+  tab.click("2 mm")
+  tab.click("Ink")
+  tab.type("Pot 1", "#000000")
+  tab.click("Carve")
+  tab.click("Print all five guides")
+  let_it_grow()
+  expect tab.has_text(css(".leaf"), "a 2 mm gouge")
+  expect tab.texts(css(".leaf .ink"))
+    == ["1. Apricot", "2. Madder", "3. Mulberry", "4. Indigo", "5. Lamp black mix"]
+}
