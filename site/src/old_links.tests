@@ -1,0 +1,57 @@
+// Someone with a half-cut block opens her link again, and needs the very same guides. So these
+// fingerprints are never to be updated. A new way to grow a landscape needs a new kind of link.
+import codec
+import sha256
+import ./design
+import ./landscape/landscape { Landscape }
+import ./rules/stages { Stage, Surface }
+
+pub type OldLink = first | rays | wind | highest | lowest | bold
+
+// These have every tool and every sky, both kinds of tree, both banks, and both ends of every dial.
+// In `rays` and `wind` no two numbers are alike, so that no two can change places unnoticed.
+pub table code(link: OldLink) -> Str {
+  :first   => "3-1-1-2_66-80-40-45-50-60-70-55-65-50-70-30-60-0-55_rings_fine_f4d58d-eba05f-c4574a-6b3a5b-1f2440_cream"
+  :rays    => "482113-90210-7-650001_31-72-60-83-100-77-94-41-58-86-97-45-69-52-36_rays_finest_16181f-cfe3df-4a84a8-8dbcc6-224a78_white"
+  :wind    => "5150-777777-31416-28_78-57-30-64-75-43-22-88-49-33-61-50-79-38-71_wind_medium_eee3a0-b5c47c-5d9b7c-286260-122c2e_buff"
+  :highest => "999999-999999-999999-999999_100-100-100-100-100-100-100-100-100-100-100-100-100-100-100_still_broad_d9d6cc-a5a59f-d9452b-4a4e57-16181f_white"
+  :lowest  => "0-0-0-0_0-0-0-0-0-0-0-0-0-0-0-0-0-0-0_rings_fine_000000-000000-000000-000000-000000_cream"
+  :bold    => "12-345-6789-101113_44-91-20-70-25-66-35-62-81-27-53-40-74-18-48_still_widest_f7cdbf-e2949f-9670a6-4b4682-1f2440_cream"
+}
+
+pub fn OldLink.grown(self) -> Landscape {
+  chosen = design.from_code(code(self)) else panic("an old link still opens")
+  landscape.grow(chosen.scene, chosen.tool, :finished)
+}
+
+table symbol(surface: Surface) -> u8 {
+  :raised      => '#'
+  :cut_now     => 'x'
+  :cut_earlier => '.'
+}
+
+// This covers every pixel of the five guides, whatever colors they're shown in.
+fn fingerprint(link: OldLink) -> Text {
+  plan = link.grown().plan
+  var hash = sha256.Sha256()
+  for stage in 1..=5 {
+    hash.add(stages.guide(plan, Stage(stage)).map(surface => symbol(surface)))
+  }
+
+  "{plan.width}x{plan.height} {codec.hex(hash.digest()[..8])}"
+}
+
+table first_fingerprint(link: OldLink) -> Str {
+  :first   => "1200x900 f5ddfef36e6a1eab"
+  :rays    => "1200x900 96fe2f6939eb2159"
+  :wind    => "1200x900 f156210fb5fb7634"
+  :highest => "1200x900 38685c18102041ec"
+  :lowest  => "1200x900 884226ba00fa5b93"
+  :bold    => "1200x900 04b19d6a182b4997"
+}
+
+test "an old link gives the guides that it always gave, pixel for pixel" {
+  set_time_limit(120s)
+  link = OldLink.all[each(0..OldLink.all.size)]
+  expect fingerprint(link) == first_fingerprint(link)
+}
