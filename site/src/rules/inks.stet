@@ -43,6 +43,9 @@ pub type InkOrder { pub readonly inks: Pots }
 pub fn InkOrder.new(pots: Pots) -> InkOrder {
   claim is_permutation(result.inks, pots)
 
+  // Inks that are equally light keep the order of their pots.
+  claim keeps_ties(result.inks, pots, (a, b) => a.luminance() > b.luminance())
+
   InkOrder { inks: pots.sorted_by(ink => -ink.luminance()) }
 }
 

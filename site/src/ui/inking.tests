@@ -44,3 +44,17 @@ test "the paper shows through the sun, and inks that won't stand out get a warni
   expect tab.texts(css(".warnings p")).map(text => "{text.cut(',').0}")
     == ["Ink 1 is about as light as the paper", "Inks 3 and 4 are almost equally light"]
 }
+
+test "two inks that are equally light are printed in the order of their pots, with a warning" {
+  tab = open_studio()
+  tab.click("Ink")
+  for (first, second) in [("3d8a29", "9856eb"), ("9856eb", "3d8a29")] {
+    tab.type("Pot 1", "#{first}")
+    tab.type("Pot 3", "#{second}")
+
+    // The sky here takes the second ink, and the hill takes the third.
+    expect [color_at(tab, 60.0, 12.0), color_at(tab, 112.0, 71.0)] == [first, second]
+    expect tab.texts(css(".warnings p"))
+      == ["Inks 2 and 3 are almost equally light, so their shapes may run together."]
+  }
+}
