@@ -83,6 +83,9 @@ fn longest_border(outline: [Tone], own: Tone) -> Tone {
   spec longest = outline.count(beyond => beyond == result)
   claim every tone: Tone { outline.count(beyond => beyond == tone) <= longest }
   claim result == own or longest > outline.count(beyond => beyond == own)
+  claim every darker: Tone {
+    if result != own and darker > result { outline.count(beyond => beyond == darker) < longest }
+  }
 
   // A piece never takes a tone that it doesn't touch.
   claim result == own or outline.has(result)

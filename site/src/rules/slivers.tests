@@ -18,6 +18,13 @@ test "a tie goes to the darker tone" {
   expect cleaned("44211 44211", 2) == plan_of("44411 44411")
 }
 
+test longest_border {
+  [], 2              => 2
+  [1, 4, 2, 0], 3    => 4
+  [5, 0, 1, 1, 0], 3 => 1
+  [5, 2, 0], 2       => 2
+}
+
 test "a stripe stays if it's as wide as the tool, and goes if it's a pixel narrower" {
   stripes = "111144411111 ".repeat(4)
   expect cleaned(stripes, 3) == plan_of(stripes)
