@@ -29,6 +29,8 @@ pub fn without_slivers(take plan: Plan, tool_width: Int) -> Plan {
 
 // Makes one pass in reading order, and returns whether it found any sliver.
 fn join_each_sliver(edit plan: Plan, tip: Footprint, edit is_wide: [Bool]) -> Bool {
+  proved require tip.plan_width == plan.width and is_wide.size == plan.tones.size
+
   // A pixel that has been found to be wide is never changed.
   claim every at in 0..is_wide.size {
     if (old is_wide)[at] {
