@@ -42,6 +42,7 @@ spec fn is_offset(offset: Int, diameter: Int, plan_width: Size) -> Bool {
 
 pub fn Footprint.new(diameter: Int, plan_width: Size) -> Footprint {
   require diameter >= 1
+  claim result.diameter == diameter and result.plan_width == plan_width
 
   var cells = List<(Int, Int)>()
   for y in 0..diameter {

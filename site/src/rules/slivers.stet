@@ -6,6 +6,9 @@
 // Any other piece is a sliver, and joins the tone with which it shares the longest border.
 import ./footprint { Area, Footprint }
 import ./plan { Plan, Tone, tone_count }
+import ./wideness { Disc, covers, is_wide_at, keeps_wide, lies_on_tone, marks_wide }
+
+part proofs/slivers
 
 // `outline` has the tone that lies beyond each unit of the piece's edge.
 type Piece { pixels: List<Int>, outline: List<Tone> }
@@ -16,6 +19,9 @@ pub fn without_slivers(take plan: Plan, tool_width: Int) -> Plan {
   require tool_width >= 1
   claim result.width == old plan.width and result.height == old plan.height
 
+  // Nothing that's as wide as the tool is changed.
+  claim keeps_wide(old plan, result, tool_width)
+
   tip = Footprint(tool_width, plan.width)
   var is_wide = List.filled(plan.tones.size, false)
   tip.mark_wide(
@@ -23,37 +29,50 @@ pub fn without_slivers(take plan: Plan, tool_width: Int) -> Plan {
     Area { left: 0, top: 0, right: plan.width, bottom: plan.height },
     edit is_wide,
   )
-  while join_each_sliver(edit plan, tip, edit is_wide) {}
+  while join_each_sliver(edit plan, tip, edit is_wide) {
+    invariant marks_wide(is_wide, plan, tool_width) and keeps_wide(old plan, plan, tool_width)
+  }
+
   plan
 }
 
 // Makes one pass in reading order, and returns whether it found any sliver.
 fn join_each_sliver(edit plan: Plan, tip: Footprint, edit is_wide: [Bool]) -> Bool {
-  proved require tip.plan_width == plan.width and is_wide.size == plan.tones.size
-
-  // A pixel that has been found to be wide is never changed.
-  claim every at in 0..is_wide.size {
-    if (old is_wide)[at] {
-      is_wide[at] and plan.tones.get(at) == (old plan).tones.get(at)
-    }
-  }
+  proved require tip.plan_width == plan.width and marks_wide(is_wide, plan, tip.diameter)
+  claim marks_wide(is_wide, plan, tip.diameter) and keeps_wide(old plan, plan, tip.diameter)
 
   var has_joined = false
   var found_from = List.filled(plan.tones.size, i32(-1))
   for start in 0..plan.tones.size {
+    invariant marks_wide(is_wide, plan, tip.diameter) and keeps_wide(old plan, plan, tip.diameter)
+
     if is_wide[start] or found_from[start] >= 0 { continue }
     piece = piece_at(plan, is_wide, start, edit found_from)
     tone = longest_border(piece.outline, plan.tones[start])
     if tone == plan.tones[start] { continue }
 
-    for at in piece.pixels { plan.tones[at] = tone }
-
-    // The join may have widened a neighbor, which mustn't then be taken for a sliver.
-    tip.mark_wide(plan, bounds(piece.pixels, plan.width), edit is_wide)
+    join(edit plan, piece.pixels, tone, tip, edit is_wide)
     has_joined = true
   }
 
   has_joined
+}
+
+fn join(edit plan: Plan, pixels: [Int], tone: Tone, tip: Footprint, edit is_wide: [Bool]) {
+  proved require tip.plan_width == plan.width and marks_wide(is_wide, plan, tip.diameter)
+  proved require every at in pixels { is_wide.get(at) == false }
+  claim marks_wide(is_wide, plan, tip.diameter) and keeps_wide(old plan, plan, tip.diameter)
+
+  for at in pixels { plan.tones[at] = tone }
+  prove every at in 0..plan.tones.size {
+    plan.tones[at] == if pixels.has(at) { tone } else { (old plan).tones[at] }
+  }
+
+  // The join may have widened a neighbor, which mustn't then be taken for a sliver.
+  changed = bounds(pixels, plan.width)
+  proof thin_changes_keep_wide(old plan, plan, tip.diameter)
+  proof newly_wide_is_nearby(old plan, plan, tip.diameter, changed)
+  tip.mark_wide(plan, changed, edit is_wide)
 }
 
 // Finds the piece that holds the thin pixel `start`, and notes `start` for each of its pixels.
@@ -114,6 +133,8 @@ fn neighbor(plan: Plan, at: Int, side: Side) -> Int? {
 }
 
 fn bounds(pixels: [Int], plan_width: Size) -> Area {
+  claim every at in pixels { is_inside(at, plan_width, result) }
+
   var area = Area { left: plan_width, top: Int.max_value(), right: 0, bottom: 0 }
   for at in pixels {
     (x, y) = (at % plan_width, at / plan_width)

@@ -49,3 +49,14 @@ pub spec fn marks_wide(marks: [Bool], plan: Plan, tool_width: Int) -> Bool {
   marks.size == plan.tones.size
     and every at in 0..marks.size { marks[at] == is_wide_at(plan, tool_width, at) }
 }
+
+// Every pixel that was wide still is, and has the same tone.
+pub spec fn keeps_wide(before: Plan, after: Plan, tool_width: Int) -> Bool {
+  after.width == before.width
+    and after.height == before.height
+    and every at in 0..before.tones.size {
+      if is_wide_at(before, tool_width, at) {
+        after.tones.get(at) == before.tones[at] and is_wide_at(after, tool_width, at)
+      }
+    }
+}

@@ -25,7 +25,7 @@ proof fn covers_by_offset(disc: Disc, plan_width: Size, at: Int) {
     == is_offset(at - (disc.top * plan_width + disc.left), disc.diameter, plan_width)
 }
 
-proof fn stays_on_block(disc: Disc, width: Size, height: Size, at: Int) {
+pub proof fn stays_on_block(disc: Disc, width: Size, height: Size, at: Int) {
   require is_on_block(disc, width, height) and covers(disc, width, at)
   claim 0 <= at < width * height
   claim disc.left <= at % width < disc.left + disc.diameter
