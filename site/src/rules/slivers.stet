@@ -6,8 +6,10 @@
 // Any other piece is a sliver, and joins the tone with which it shares the longest border.
 import ./footprint { Area, Footprint }
 import ./plan { Plan, Tone, tone_count }
+import ./sliver_rule { beside, border, has_no_sliver, is_connected, is_piece, is_sliver, is_thin }
 import ./wideness { Disc, covers, is_wide_at, keeps_wide, lies_on_tone, marks_wide }
 
+part proofs/pieces
 part proofs/slivers
 
 // `outline` has the tone that lies beyond each unit of the piece's edge.
@@ -18,6 +20,7 @@ type Piece { pixels: List<Int>, outline: List<Tone> }
 pub fn without_slivers(take plan: Plan, tool_width: Int) -> Plan {
   require tool_width >= 1
   claim result.width == old plan.width and result.height == old plan.height
+  claim has_no_sliver(result, tool_width)
 
   // Nothing that's as wide as the tool is changed.
   claim keeps_wide(old plan, result, tool_width)
@@ -40,19 +43,36 @@ pub fn without_slivers(take plan: Plan, tool_width: Int) -> Plan {
 fn join_each_sliver(edit plan: Plan, tip: Footprint, edit is_wide: [Bool]) -> Bool {
   proved require tip.plan_width == plan.width and marks_wide(is_wide, plan, tip.diameter)
   claim marks_wide(is_wide, plan, tip.diameter) and keeps_wide(old plan, plan, tip.diameter)
+  claim result or has_no_sliver(plan, tip.diameter)
 
   var has_joined = false
   var found_from = List.filled(plan.tones.size, i32(-1))
   for start in 0..plan.tones.size {
     invariant marks_wide(is_wide, plan, tip.diameter) and keeps_wide(old plan, plan, tip.diameter)
+    invariant found_from.size == plan.tones.size
+      and every at in 0..found_from.size { found_from[at] < start }
+    invariant has_joined or every at in 0..start { is_wide[at] or found_from[at] >= 0 }
+    invariant has_joined or every at in 0..found_from.size {
+      if found_from[at] >= 0 { is_in_no_sliver(plan, tip.diameter, at) }
+    }
 
     if is_wide[start] or found_from[start] >= 0 { continue }
-    piece = piece_at(plan, is_wide, start, edit found_from)
+    piece = piece_at(plan, proof_only(tip.diameter), is_wide, start, edit found_from)
     tone = longest_border(piece.outline, plan.tones[start])
-    if tone == plan.tones[start] { continue }
+    if tone == plan.tones[start] {
+      prove every at in piece.pixels { is_in_no_sliver(plan, tip.diameter, at) } by {
+        corner_is_no_sliver(plan, tip.diameter, piece.pixels, tone, at)
+      }
+
+      continue
+    }
 
     join(edit plan, piece.pixels, tone, tip, edit is_wide)
     has_joined = true
+  }
+
+  prove if not has_joined { has_no_sliver(plan, tip.diameter) } by {
+    no_sliver_is_left(plan, tip.diameter)
   }
 
   has_joined
@@ -76,25 +96,80 @@ fn join(edit plan: Plan, pixels: [Int], tone: Tone, tip: Footprint, edit is_wide
 }
 
 // Finds the piece that holds the thin pixel `start`, and notes `start` for each of its pixels.
-fn piece_at(plan: Plan, is_wide: [Bool], start: Int, edit found_from: [i32]) -> Piece {
-  proved require is_wide.get(start) == false
+fn piece_at(
+  plan: Plan,
+  tool_width: ProofOnly<Int>,
+  is_wide: [Bool],
+  start: Int,
+  edit found_from: [i32],
+) -> Piece {
+  proved require marks_wide(is_wide, plan, tool_width) and is_wide.get(start) == false
+  proved require found_from.size == plan.tones.size
+    and every at in 0..found_from.size { found_from[at] != start }
+
+  spec own = plan.tones[start]
+  claim result.pixels.has(start) and is_piece(plan, tool_width, result.pixels, own)
   claim every at in result.pixels { is_wide.get(at) == false }
+  claim every tone: Tone {
+    result.outline.count(beyond => beyond == tone) == border(plan, result.pixels, tone)
+  } by {
+    border_is_outline(plan, tool_width, result.pixels, own, tone)
+  }
+
+  claim is_noted(result.pixels, start, old found_from, found_from)
 
   var piece = Piece { pixels: [start], outline: [] }, done = 0
   found_from[start] = i32(start)
   while piece.pixels.get(done) is some(at) {
+    invariant 0 <= done <= piece.pixels.size
+    invariant is_noted(piece.pixels, start, old found_from, found_from)
+    invariant piece.pixels.has(start) and is_connected(plan, piece.pixels)
+    invariant every pixel in piece.pixels { is_thin(plan, tool_width, pixel, own) }
+    invariant every pixel in piece.pixels[..done] {
+      every next in beside(plan, pixel) {
+        if is_thin(plan, tool_width, next, own) { piece.pixels.has(next) }
+      }
+    }
+
+    invariant every tone: Tone {
+      piece.outline.count(beyond => beyond == tone)
+        == outline_count(plan, tool_width, piece.pixels[..done], own, tone)
+    }
+
+    spec earlier = piece
     done += 1
-    for side in Side.all {
+    for index, side in Side.all {
+      invariant earlier.pixels.is_prefix_of(piece.pixels)
+      invariant is_noted(piece.pixels, start, old found_from, found_from)
+      invariant is_connected(plan, piece.pixels)
+      invariant every pixel in piece.pixels { is_thin(plan, tool_width, pixel, own) }
+      invariant every next in neighbors(plan, at, index) {
+        if is_thin(plan, tool_width, next, own) { piece.pixels.has(next) }
+      }
+
+      invariant every tone: Tone {
+        piece.outline.count(beyond => beyond == tone)
+          == earlier.outline.count(beyond => beyond == tone)
+            + outside_count(plan, tool_width, neighbors(plan, at, index), own, tone)
+      }
+
+      proof next_side(plan, at, index)
       next = neighbor(plan, at, side) else continue
       if is_wide[next] or plan.tones[next] != plan.tones[start] {
         piece.outline.push(plan.tones[next])
       } else if found_from[next] != start {
+        proof stays_connected(plan, piece.pixels, done - 1, next)
         found_from[next] = i32(start)
         piece.pixels.push(next)
       }
     }
+
+    proof neighbors_are_beside(plan, at)
+    prove piece.pixels[..done] == earlier.pixels[..done - 1] + [at]
+    prove every pixel in earlier.pixels { piece.pixels.has(pixel) }
   }
 
+  prove is_piece(plan, tool_width, piece.pixels, own)
   piece
 }
 
