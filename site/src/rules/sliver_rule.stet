@@ -3,6 +3,8 @@
 import ./plan { Plan, Tone }
 import ./wideness { is_wide_at }
 
+part proofs/joins
+
 // The pixels that share a side with this one.
 pub spec fn beside(plan: Plan, at: Int) -> [Int] {
   opaque
@@ -60,4 +62,54 @@ pub spec fn has_no_sliver(plan: Plan, tool_width: Int) -> Bool {
   every pixels: List<Int> {
     every own: Tone { not is_sliver(plan, tool_width, pixels, own) }
   }
+}
+
+// No tone has a longer border with these pixels, and no darker one has as long a border.
+pub spec fn has_longest_border(plan: Plan, pixels: [Int], tone: Tone) -> Bool {
+  longest = border(plan, pixels, tone)
+  every other: Tone {
+    if other > tone {
+      border(plan, pixels, other) < longest
+    } else {
+      border(plan, pixels, other) <= longest
+    }
+  }
+}
+
+pub spec fn is_repainted(before: Plan, after: Plan, pixels: [Int], tone: Tone) -> Bool {
+  after.width == before.width
+    and after.height == before.height
+    and every at in 0..before.tones.size {
+      after.tones.get(at) == if pixels.has(at) { tone } else { before.tones[at] }
+    }
+}
+
+// One whole sliver has taken the tone with which it shares the longest border, and that's all.
+pub spec fn is_join(before: Plan, after: Plan, tool_width: Int) -> Bool {
+  opaque
+
+  any pixels: List<Int> {
+    any own: Tone {
+      any tone: Tone {
+        is_sliver(before, tool_width, pixels, own)
+          and has_longest_border(before, pixels, tone)
+          and is_repainted(before, after, pixels, tone)
+      }
+    }
+  }
+}
+
+// Each plan follows from the one before it by a join.
+pub spec data Joins { plans: List<Plan> }
+
+pub spec fn Joins.lead(self, from: Plan, to: Plan, tool_width: Int) -> Bool {
+  @plans.first() == from
+    and @plans.last() == to
+    and every step in 1..@plans.size { is_join(@plans[step - 1], @plans[step], tool_width) }
+}
+
+pub spec fn follows_by_joins(from: Plan, to: Plan, tool_width: Int) -> Bool {
+  opaque
+
+  any joins: Joins { joins.lead(from, to, tool_width) }
 }

@@ -6,7 +6,10 @@
 // Any other piece is a sliver, and joins the tone with which it shares the longest border.
 import ./footprint { Area, Footprint }
 import ./plan { Plan, Tone, tone_count }
-import ./sliver_rule { beside, border, has_no_sliver, is_connected, is_piece, is_sliver, is_thin }
+import ./sliver_rule {
+  Joins, beside, border, follows_by_joins, has_longest_border, is_join, is_repainted, has_no_sliver,
+  is_connected, is_piece, is_sliver, is_thin,
+}
 import ./wideness { Disc, covers, is_wide_at, keeps_wide, lies_on_tone, marks_wide }
 
 part proofs/pieces
@@ -22,6 +25,9 @@ pub fn without_slivers(take plan: Plan, tool_width: Int) -> Plan {
   claim result.width == old plan.width and result.height == old plan.height
   claim has_no_sliver(result, tool_width)
 
+  // All that happens is that slivers, one at a time, join the tone of their longest border.
+  claim follows_by_joins(old plan, result, tool_width)
+
   // Nothing that's as wide as the tool is changed.
   claim keeps_wide(old plan, result, tool_width)
 
@@ -32,8 +38,10 @@ pub fn without_slivers(take plan: Plan, tool_width: Int) -> Plan {
     Area { left: 0, top: 0, right: plan.width, bottom: plan.height },
     edit is_wide,
   )
+  proof sliver_rule.no_joins_yet(plan, tool_width)
   while join_each_sliver(edit plan, tip, edit is_wide) {
     invariant marks_wide(is_wide, plan, tool_width) and keeps_wide(old plan, plan, tool_width)
+    invariant follows_by_joins(old plan, plan, tool_width)
   }
 
   plan
@@ -43,12 +51,15 @@ pub fn without_slivers(take plan: Plan, tool_width: Int) -> Plan {
 fn join_each_sliver(edit plan: Plan, tip: Footprint, edit is_wide: [Bool]) -> Bool {
   proved require tip.plan_width == plan.width and marks_wide(is_wide, plan, tip.diameter)
   claim marks_wide(is_wide, plan, tip.diameter) and keeps_wide(old plan, plan, tip.diameter)
+  claim follows_by_joins(old plan, plan, tip.diameter)
   claim result or has_no_sliver(plan, tip.diameter)
 
   var has_joined = false
   var found_from = List.filled(plan.tones.size, i32(-1))
+  proof sliver_rule.no_joins_yet(plan, tip.diameter)
   for start in 0..plan.tones.size {
     invariant marks_wide(is_wide, plan, tip.diameter) and keeps_wide(old plan, plan, tip.diameter)
+    invariant follows_by_joins(old plan, plan, tip.diameter)
     invariant found_from.size == plan.tones.size
       and every at in 0..found_from.size { found_from[at] < start }
     invariant has_joined or every at in 0..start { is_wide[at] or found_from[at] >= 0 }
@@ -67,7 +78,9 @@ fn join_each_sliver(edit plan: Plan, tip: Footprint, edit is_wide: [Bool]) -> Bo
       continue
     }
 
+    spec before = plan
     join(edit plan, piece.pixels, tone, tip, edit is_wide)
+    proof sliver_rule.one_join(before, plan, tip.diameter, piece.pixels, before.tones[start], tone)
     has_joined = true
   }
 
@@ -81,6 +94,7 @@ fn join_each_sliver(edit plan: Plan, tip: Footprint, edit is_wide: [Bool]) -> Bo
 fn join(edit plan: Plan, pixels: [Int], tone: Tone, tip: Footprint, edit is_wide: [Bool]) {
   proved require tip.plan_width == plan.width and marks_wide(is_wide, plan, tip.diameter)
   proved require every at in pixels { is_wide.get(at) == false }
+  claim is_repainted(old plan, plan, pixels, tone)
   claim marks_wide(is_wide, plan, tip.diameter) and keeps_wide(old plan, plan, tip.diameter)
 
   for at in pixels { plan.tones[at] = tone }
