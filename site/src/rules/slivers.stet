@@ -12,6 +12,7 @@ import ./sliver_rule {
 }
 import ./wideness { Disc, covers, is_wide_at, keeps_wide, lies_on_tone, marks_wide }
 
+part proofs/ending
 part proofs/pieces
 part proofs/slivers
 
@@ -22,6 +23,7 @@ type Piece { pixels: List<Int>, outline: List<Tone> }
 // borders falls each time, and this loop has to end.
 pub fn without_slivers(take plan: Plan, tool_width: Int) -> Plan {
   require tool_width >= 1
+  claim terminates
   claim result.width == old plan.width and result.height == old plan.height
   claim has_no_sliver(result, tool_width)
 
@@ -42,6 +44,7 @@ pub fn without_slivers(take plan: Plan, tool_width: Int) -> Plan {
   while join_each_sliver(edit plan, tip, edit is_wide) {
     invariant marks_wide(is_wide, plan, tool_width) and keeps_wide(old plan, plan, tool_width)
     invariant follows_by_joins(old plan, plan, tool_width)
+    decreases total_border(plan)
   }
 
   plan
@@ -52,7 +55,11 @@ fn join_each_sliver(edit plan: Plan, tip: Footprint, edit is_wide: [Bool]) -> Bo
   proved require tip.plan_width == plan.width and marks_wide(is_wide, plan, tip.diameter)
   claim marks_wide(is_wide, plan, tip.diameter) and keeps_wide(old plan, plan, tip.diameter)
   claim follows_by_joins(old plan, plan, tip.diameter)
-  claim result or has_no_sliver(plan, tip.diameter)
+  claim if result {
+    total_border(plan) < total_border(old plan)
+  } else {
+    has_no_sliver(plan, tip.diameter)
+  }
 
   var has_joined = false
   var found_from = List.filled(plan.tones.size, i32(-1))
@@ -60,6 +67,7 @@ fn join_each_sliver(edit plan: Plan, tip: Footprint, edit is_wide: [Bool]) -> Bo
   for start in 0..plan.tones.size {
     invariant marks_wide(is_wide, plan, tip.diameter) and keeps_wide(old plan, plan, tip.diameter)
     invariant follows_by_joins(old plan, plan, tip.diameter)
+    invariant total_border(plan) + (if has_joined { 1 } else { 0 }) <= total_border(old plan)
     invariant found_from.size == plan.tones.size
       and every at in 0..found_from.size { found_from[at] < start }
     invariant has_joined or every at in 0..start { is_wide[at] or found_from[at] >= 0 }
@@ -81,6 +89,7 @@ fn join_each_sliver(edit plan: Plan, tip: Footprint, edit is_wide: [Bool]) -> Bo
     spec before = plan
     join(edit plan, piece.pixels, tone, tip, edit is_wide)
     proof sliver_rule.one_join(before, plan, tip.diameter, piece.pixels, before.tones[start], tone)
+    proof join_shortens_borders(before, plan, tip.diameter, piece.pixels, before.tones[start], tone)
     has_joined = true
   }
 
@@ -150,6 +159,9 @@ fn piece_at(
         == outline_count(plan, tool_width, piece.pixels[..done], own, tone)
     }
 
+    decreases plan.tones.size - done
+
+    proof piece_fits_plan(plan, tool_width, piece.pixels, own)
     spec earlier = piece
     done += 1
     for index, side in Side.all {
