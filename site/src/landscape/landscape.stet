@@ -1,6 +1,8 @@
 // Grows a landscape from a scene, and works out how to carve it.
 import ../rules/plan { Plan }
+import ../rules/sliver_rule { follows_by_joins, has_no_sliver }
 import ../rules/slivers
+import ../rules/wideness { keeps_wide }
 import ./gouge { Gouge }
 import ./hills
 import ./scene { Scene }
@@ -46,6 +48,13 @@ pub table Quality | coarseness: Int {
 }
 
 export fn grow(scene: Scene, tool: Tool, quality: Quality) -> Landscape {
+  // What she carves from keeps the rule for slivers, at just the width of the tool that she chose.
+  claim if quality == :finished {
+    has_no_sliver(result.plan, tool.pixels)
+      and follows_by_joins(result.rough, result.plan, tool.pixels)
+      and keeps_wide(result.rough, result.plan, tool.pixels)
+  }
+
   picture = sketched(scene, Gouge { width: tool.millimeters() }, pixels_per_mm / quality.coarseness)
   rough = picture.sorted_into_tones()
   cleaned = slivers.without_slivers(rough, tool.pixels / quality.coarseness)
