@@ -8,11 +8,34 @@ import ./rules/stages { Stage, Surface }
 // Each pixel is four bytes, which are its red, green, blue and opacity.
 pub data Image { width: Size, height: Size, bytes: List<u8> }
 
+spec fn Image.has_size_of(self, plan: Plan) -> Bool {
+  @width == plan.width and @height == plan.height and @bytes.size == 4 * plan.tones.size
+}
+
+// Whether this pixel is opaque, and has this color.
+spec fn Image.shows(self, at: Int, color: Rgb) -> Bool {
+  @bytes.get(4 * at) == color.red
+    and @bytes.get(4 * at + 1) == color.green
+    and @bytes.get(4 * at + 2) == color.blue
+    and @bytes.get(4 * at + 3) == 255
+}
+
 // The color of each tone, starting with the bare paper.
-pub fn tone_colors(paper: Rgb, order: InkOrder) -> List<Rgb> { [paper] + order.inks }
+pub fn tone_colors(paper: Rgb, order: InkOrder) -> List<Rgb> {
+  claim result.size == ink_count + 1 and result[0] == paper
+  claim every stage: Stage { result.get(stage) == order.inks[stage - 1] }
+
+  [paper] + order.inks
+}
 
 // The paper after this stage has been printed.
 pub fn print(plan: Plan, stage: Int, colors: [Rgb]) -> Image {
+  require 0 <= stage <= ink_count
+  claim result.has_size_of(plan)
+  claim every at, tone in stages.paper_after(plan, stage) {
+    colors.get(tone) is some(color) and result.shows(at, color)
+  }
+
   tones = stages.paper_after(plan, stage)
   image(plan, at => colors[tones[at]])
 }
@@ -63,14 +86,30 @@ pub table guide_color(surface: Surface) -> Rgb {
 const stripe_color = Rgb(0xe8664f)
 const stripe_pixels = 5
 
+// What a carver takes this pixel of a guide to mean, going by the legend.
+spec fn Image.meaning(self, at: Int) -> Surface? {
+  if @shows(at, guide_color(:cut_now)) or @shows(at, stripe_color) { return :cut_now }
+  if @shows(at, guide_color(:raised)) { return :raised }
+  if @shows(at, guide_color(:cut_earlier)) { :cut_earlier } else { none }
+}
+
 // What's to be cut is striped, so that nobody takes it for a red ink.
 pub fn guide(plan: Plan, stage: Stage) -> Image {
+  claim result.has_size_of(plan)
+  claim every at, surface in stages.guide(plan, stage) { result.meaning(at) == surface }
+
   surfaces = stages.guide(plan, stage)
   colors = Surface.all.map(surface => guide_color(surface))
   image(plan, at => {
     is_on_stripe = (at % plan.width + at / plan.width) % (2 * stripe_pixels) < stripe_pixels
     if surfaces[at] == :cut_now and is_on_stripe { stripe_color } else { colors[Int(surfaces[at])] }
   })
+}
+
+// No guide, as it's drawn, asks her to leave raised a place that an earlier one had her cut.
+pub proof fn drawn_guides_nest(plan: Plan, earlier: Stage, later: Stage, at: Size) {
+  require earlier < later and at < plan.tones.size
+  claim if guide(plan, later).meaning(at) == :raised { guide(plan, earlier).meaning(at) == :raised }
 }
 
 fn image(plan: Plan, color_at: fn(Int) -> Rgb) -> Image {
