@@ -1,7 +1,7 @@
 // A slow, plain version of the rule for slivers, which shares no code with the real one.
 import ./plan { Plan }
 
-type Pixel = (Int, Int)
+pub type Pixel = (Int, Int)
 
 fn tone_at(plan: Plan, pixel: Pixel) -> Int? {
   (x, y) = pixel
@@ -12,7 +12,7 @@ fn tone_at(plan: Plan, pixel: Pixel) -> Int? {
   }
 }
 
-fn all_pixels(width: Int, height: Int) -> List<Pixel> {
+pub fn all_pixels(width: Int, height: Int) -> List<Pixel> {
   List.filled_by(width * height, at => (at % width, at / width))
 }
 
@@ -21,14 +21,17 @@ fn beside(pixel: Pixel) -> List<Pixel> {
   [(x - 1, y), (x + 1, y), (x, y - 1), (x, y + 1)]
 }
 
-pub fn wide_pixels(plan: Plan, tool_width: Int) -> Set<(Int, Int)> {
-  radius = F64(tool_width) / 2.0
-  disc = all_pixels(tool_width, tool_width)
+pub fn disc(diameter: Int) -> List<Pixel> {
+  radius = F64(diameter) / 2.0
+  all_pixels(diameter, diameter)
     .filter(((x, y)) => (F64(x) + 0.5 - radius).hypot(F64(y) + 0.5 - radius) <= radius)
+}
 
+pub fn wide_pixels(plan: Plan, tool_width: Int) -> Set<Pixel> {
+  tip = disc(tool_width)
   var wide = Set<Pixel>()
   for (left, top) in all_pixels(plan.width, plan.height) {
-    covered = disc.map(((x, y)) => (left + x, top + y))
+    covered = tip.map(((x, y)) => (left + x, top + y))
     tone = tone_at(plan, covered[0]) else continue
     if covered.all(pixel => tone_at(plan, pixel) == tone) {
       for pixel in covered { wide.add(pixel) }

@@ -1,4 +1,5 @@
 import random
+import ../landscape/landscape { Tool }
 import ./plan { plan_of }
 import ./sliver_model
 
@@ -86,4 +87,52 @@ test "nothing that's as wide as the tool is ever changed" (seed: u32, tool_width
   for (x, y) in sliver_model.wide_pixels(before, tool_width) {
     expect after.tones[y * before.width + x] == before.tones[y * before.width + x]
   }
+}
+
+// Bars and dots that are about as wide as the tool, on a block that's two or three tools across.
+fn bars_and_dots(seed: u32, tool_width: Int) -> Plan {
+  var rng = random.new(seed)
+  width = rng.between(2 * tool_width, 3 * tool_width)
+  height = rng.between(2 * tool_width, 3 * tool_width)
+  var tones = List.filled(width * height, Tone(0))
+  for _ in 0..rng.between(2, 6) {
+    (left, top, tone) =
+      (rng.below(width - tool_width), rng.below(height - tool_width), Tone(rng.below(6)))
+    (across, along) = (tool_width + rng.between(-1, 1), rng.between(1, 3 * tool_width))
+    shape = match rng.below(3) {
+      0 => sliver_model.disc(across)
+      1 => sliver_model.all_pixels(across, along)
+      else => sliver_model.all_pixels(along, across)
+    }
+
+    for (x, y) in shape {
+      if left + x < width and top + y < height { tones[(top + y) * width + left + x] = tone }
+    }
+  }
+
+  Plan { width, height, tones }
+}
+
+test "it agrees with the plain model for each real tool" (seed: u32) {
+  set_time_limit(120s)
+  for tool in Tool.all {
+    before = bars_and_dots(seed, tool.pixels)
+    expect without_slivers(before, tool.pixels) == sliver_model.cleaned(before, tool.pixels)
+  }
+}
+
+// A whole block of one tone, with a dot, a level bar and an upright bar that are `width` across.
+fn block_with_shapes(width: Int) -> Plan {
+  var tones = List.filled(1200 * 900, Tone(2))
+  for (x, y) in sliver_model.disc(width) { tones[(851 + y) * 1200 + 1151 + x] = 5 }
+  for (x, y) in sliver_model.all_pixels(1200, width) { tones[(101 + y) * 1200 + x] = 0 }
+  for (x, y) in sliver_model.all_pixels(width, 600) { tones[(300 + y) * 1200 + x] = 3 }
+  Plan { width: 1200, height: 900, tones }
+}
+
+test "at full size, shapes just as wide as a real tool stay, and those a pixel narrower go" {
+  set_time_limit(120s)
+  width = Tool.all[each(0..Tool.all.size)].pixels
+  expect without_slivers(block_with_shapes(width), width) == block_with_shapes(width)
+  expect without_slivers(block_with_shapes(width - 1), width).tones.all(tone => tone == 2)
 }
