@@ -2,7 +2,7 @@
 // fingerprints are never to be updated. A new way to grow a landscape needs a new kind of link.
 import codec
 import sha256
-import ./design
+import ./design { Design }
 import ./landscape/landscape { Landscape }
 import ./rules/stages { Stage, Surface }
 
@@ -19,9 +19,12 @@ pub table code(link: OldLink) -> Str {
   :bold    => "12-345-6789-101113_44-91-20-70-25-66-35-62-81-27-53-40-74-18-48_still_widest_f7cdbf-e2949f-9670a6-4b4682-1f2440_cream"
 }
 
+pub fn OldLink.design(self) -> Design {
+  design.from_code(code(self)) else panic("an old link still opens")
+}
+
 pub fn OldLink.grown(self) -> Landscape {
-  chosen = design.from_code(code(self)) else panic("an old link still opens")
-  landscape.grow(chosen.scene, chosen.tool, :finished)
+  landscape.grow(@design().scene, @design().tool, :finished)
 }
 
 table symbol(surface: Surface) -> u8 {

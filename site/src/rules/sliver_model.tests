@@ -80,3 +80,52 @@ pub fn cleaned(before: Plan, tool_width: Int) -> Plan {
 
   if plan == before { plan } else { cleaned(plan, tool_width) }
 }
+
+// The same as `wide_pixels`, but quick enough for a whole block, since it tries each row of the
+// disc at once.
+pub fn wide_pixels_by_rows(plan: Plan, tool_width: Int) -> Set<Pixel> {
+  var run_to_right = List.filled(plan.tones.size, 1)
+  for at in reverse 0..plan.tones.size {
+    if (at + 1) % plan.width > 0 and plan.tones[at + 1] == plan.tones[at] {
+      run_to_right[at] += run_to_right[at + 1]
+    }
+  }
+
+  tip = disc(tool_width)
+  rows = List.filled_by(tool_width, row => {
+    length = tip.count(((_, y)) => y == row)
+    (row * plan.width + (tool_width - length) / 2, length)
+  })
+
+  var is_wide = List.filled(plan.tones.size, false)
+  for top in 0..=plan.height - tool_width {
+    for corner in top * plan.width..=(top + 1) * plan.width - tool_width {
+      tone = plan.tones[corner + rows[0].0]
+      fits = rows.all(
+        ((start, length)) => plan.tones[corner + start] == tone
+          and run_to_right[corner + start] >= length
+      )
+      if not fits { continue }
+      for (start, length) in rows { is_wide[corner + start..corner + start + length].fill(true) }
+    }
+  }
+
+  Set.of(all_pixels(plan.width, plan.height).filter(((x, y)) => is_wide[y * plan.width + x]))
+}
+
+// The first pixel of the first sliver.
+pub fn first_sliver(plan: Plan, wide: Set<Pixel>) -> Pixel? {
+  var seen = Set<Pixel>()
+  for start in all_pixels(plan.width, plan.height) {
+    if wide.has(start) or seen.has(start) { continue }
+    piece = thin_piece(plan, wide, start)
+    own_border = border_length(plan, piece, tone_at(plan, start) else panic("it's in the plan"))
+    if [0, 1, 2, 3, 4, 5].any(tone => border_length(plan, piece, tone) > own_border) {
+      return start
+    }
+
+    for pixel in piece { seen.add(pixel) }
+  }
+
+  none
+}

@@ -121,6 +121,13 @@ test "it agrees with the plain model for each real tool" (seed: u32) {
   }
 }
 
+test "the model's two ways of finding wide pixels agree" (seed: u32, tool: Tool) {
+  for drawn in [patchwork(seed), bars_and_dots(seed, tool.pixels)] {
+    expect sliver_model.wide_pixels_by_rows(drawn, tool.pixels)
+      == sliver_model.wide_pixels(drawn, tool.pixels)
+  }
+}
+
 // A whole block of one tone, with a dot, a level bar and an upright bar that are `width` across.
 fn block_with_shapes(width: Int) -> Plan {
   var tones = List.filled(1200 * 900, Tone(2))
