@@ -2,9 +2,13 @@
 // fingerprints are never to be updated. A new way to grow a landscape needs a new kind of link.
 import codec
 import sha256
+import test_tabs { BrowserTab }
 import ./design { Design }
 import ./landscape/landscape { Landscape }
+import ./pictures { Image }
+import ./png_reader
 import ./rules/stages { Stage, Surface }
+import ./visits { let_it_grow, open_studio }
 
 pub type OldLink = first | rays | wind | highest | lowest | bold
 
@@ -57,4 +61,59 @@ test "an old link gives the guides that it always gave, pixel for pixel" {
   set_time_limit(120s)
   link = OldLink.all[each(0..OldLink.all.size)]
   expect fingerprint(link) == first_fingerprint(link)
+}
+
+fn saved_by(tab: BrowserTab, button: Str, name: Str) -> Image {
+  tab.click(button)
+  let_it_grow()
+  file = tab.downloads().last() else panic("nothing was saved")
+  if file.name != name { panic("the file has the wrong name") }
+  png_reader.decode(file.body)
+}
+
+// Each pixel as 0xRRGGBBAA.
+fn pixels(image: Image) -> List<u32> {
+  List.filled_by(image.width * image.height, at => image.bytes.load_be32(4 * at))
+}
+
+table drawn_symbol(pixel: u32) -> u8 {
+  0xc9c2b4ff               => '#'
+  0xc42b1cff or 0xe8664fff => 'x'
+  0xffffffff               => '.'
+  else                     => '?'
+}
+
+fn saved_fingerprint(tab: BrowserTab) -> Text {
+  var hash = sha256.Sha256(), sizes = Set<Text>()
+  tab.click("Carve")
+  for stage in 1..=5 {
+    if stage > 1 { tab.click("Next stage") }
+    guide = saved_by(tab, "Save this guide", "stage-{stage}-mirrored-guide.png")
+    hash.add(pixels(guide).map(pixel => drawn_symbol(pixel)))
+    sizes.add("{guide.width}x{guide.height}")
+  }
+
+  "{sizes.keys().join(" ")} {codec.hex(hash.digest()[..8])}"
+}
+
+test "the five PNGs that are saved from an old link have those same pixels" with test_tabs {
+  set_time_limit(240s)
+  link = OldLink.all[each(0..OldLink.all.size)]
+  expect saved_fingerprint(open_studio("/?print={code(link)}")) == first_fingerprint(link)
+}
+
+test "other inks, other paper and a reload leave the carving as it was" with test_tabs {
+  set_time_limit(120s)
+  tab = open_studio("/?print={code(:wind)}")
+  tab.click("Ink")
+  tab.type("Pot 1", "#000000")
+  tab.click("White")
+  tab.reload()
+  let_it_grow()
+  expect saved_fingerprint(tab) == first_fingerprint(:wind)
+
+  // The print isn't mirrored, and has the new paper and inks, lightest first.
+  colors: List<u32> = [0xfefdfaff, 0xb5c47cff, 0x5d9b7cff, 0x286260ff, 0x122c2eff, 0x000000ff]
+  print = saved_by(tab, "Save the print", "finished-print.png")
+  expect pixels(print) == OldLink.wind.grown().plan.tones.map(tone => colors[tone])
 }
