@@ -36,6 +36,8 @@
 
 /* A guide has to come out at exactly the block's size. */
 @media print {
+  /* With the dialog's padding a sheet is too wide for Letter, and the browser would shrink it. */
+  .sheets { padding: 0; }
   .toolbar { display: none; }
   .leaf { grid-template-columns: 200mm 50mm; margin: 0; padding: 0.5mm; break-inside: avoid; }
   .leaf + .leaf { break-before: page; }
