@@ -1,4 +1,5 @@
 import test_tabs { css }
+import ../old_links
 import ../visits { color_at, let_it_grow, open_studio }
 
 with test_tabs
@@ -86,4 +87,28 @@ test "the cover lists the chosen tool, and the inks in printing order" {
   expect tab.has_text(css(".leaf"), "a 2 mm gouge")
   expect tab.texts(css(".leaf .ink"))
     == ["1. Apricot", "2. Madder", "3. Mulberry", "4. Indigo", "5. Lamp black mix"]
+}
+
+test "the cover's link is to the design that's printed, even if that has changed since it was opened" {
+  set_time_limit(120s)
+  printed = old_links.code(:wind)
+  tab = open_studio("/?print={printed.replace("medium", "broad")}")
+  tab.click("1.5 mm")
+  tab.click("Carve")
+  tab.click("Print all five guides")
+  let_it_grow()
+  expect tab.texts(css(".foot small")) is [link]
+    and link.starts_with("http")
+    and link.ends_with("/?print={printed}")
+}
+
+test "an earlier landscape can't be printed while a new one is growing" {
+  set_time_limit(120s)
+  tab = open_studio()
+  tab.click("Carve")
+  tab.click("Regrow")
+  tab.click("Print all five guides")
+  expect tab.count(css(".leaf")) == 0 and tab.is_disabled("Print the sheets")
+  let_it_grow()
+  expect tab.count(css(".leaf")) == 6 and tab.is_enabled("Print the sheets")
 }
