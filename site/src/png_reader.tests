@@ -105,7 +105,8 @@ fn predicted(filter: u8, left: Int, above: Int, corner: Int) -> Int {
     1 => left
     2 => above
     3 => (left + above) / 2
-    else => [left, above, corner].min_by(near => (left + above - corner - near).abs()) else panic("there are three")
+    else => [left, above, corner].min_by(near => (left + above - corner - near).abs())
+      else panic("there are three")
   }
 }
 

@@ -7,6 +7,7 @@ part proofs/footprint
 // A rectangle of pixels. It includes its left and top, but not its right and bottom.
 pub data Area { left: Int, top: Int, right: Int, bottom: Int }
 
+// Whether the disc's square has any pixel of the area.
 pub spec fn overlaps(disc: Disc, area: Area) -> Bool {
   area.left - disc.diameter < disc.left < area.right
     and area.top - disc.diameter < disc.top < area.bottom
@@ -46,7 +47,6 @@ pub fn Footprint.new(diameter: Int, plan_width: Size) -> Footprint {
 
   var cells = List<(Int, Int)>()
   for y in 0..diameter {
-    invariant every cell in cells { is_round(cell.0, cell.1, diameter) }
     invariant every row in 0..y {
       every column in 0..diameter {
         if is_round(column, row, diameter) { cells.has((column, row)) }
@@ -54,17 +54,6 @@ pub fn Footprint.new(diameter: Int, plan_width: Size) -> Footprint {
     }
 
     for x in 0..diameter {
-      invariant every cell in cells { is_round(cell.0, cell.1, diameter) }
-      invariant every row in 0..y {
-        every column in 0..diameter {
-          if is_round(column, row, diameter) { cells.has((column, row)) }
-        }
-      }
-
-      invariant every column in 0..x {
-        if is_round(column, y, diameter) { cells.has((column, y)) }
-      }
-
       if is_in_disc(x, y, diameter) { cells.push((x, y)) }
     }
   }
@@ -94,8 +83,6 @@ pub fn Footprint.new(diameter: Int, plan_width: Size) -> Footprint {
 
   prove every i in 0..cells.size {
     leading_edge.has(offsets[i]) or (diameter > 1 and offsets.has(offsets[i] + 1))
-  } by {
-    cases is_round(cells[i].0 + 1, cells[i].1, diameter)
   }
 
   Footprint {
@@ -137,8 +124,6 @@ pub fn Footprint.mark_wide(self, plan: Plan, area: Area, edit is_wide: [Bool]) {
       }
     }
   } by {
-    prove is_on_block(disc, plan.width, plan.height)
-    prove is_done(self, plan, disc.top * plan.width + disc.left, is_wide)
     done_disc_is_marked(self, plan, disc, at, is_wide)
   }
 
@@ -146,11 +131,6 @@ pub fn Footprint.mark_wide(self, plan: Plan, area: Area, edit is_wide: [Bool]) {
   right = min(area.right, plan.width - @diameter + 1)
   top = max(area.top - @diameter + 1, 0)
   for y in top..min(area.bottom, plan.height - @diameter + 1) {
-    invariant every at in 0..is_wide.size { is_wide[at] or not (old is_wide)[at] }
-    invariant every at in 0..is_wide.size {
-      if is_wide[at] { (old is_wide)[at] or is_wide_at(plan, @diameter, at) }
-    }
-
     invariant every disc: Disc {
       if top <= disc.top < y and left <= disc.left < right {
         is_done(self, plan, disc.top * plan.width + disc.left, is_wide)
@@ -178,26 +158,15 @@ fn Footprint.mark_row(self, plan: Plan, y: Int, left: Int, right: Int, edit is_w
 
   var fits = false
   for corner in y * plan.width + left..y * plan.width + right {
-    invariant every at in 0..is_wide.size { is_wide[at] or not (old is_wide)[at] }
-    invariant every at in 0..is_wide.size {
-      if is_wide[at] { (old is_wide)[at] or is_wide_at(plan, @diameter, at) }
-    }
-
-    invariant every passed in y * plan.width + left..corner { is_done(self, plan, passed, is_wide) }
     invariant if fits {
       corner > y * plan.width + left and has_one_tone(self, plan, corner - 1)
     }
 
     untried = if fits { @leading_edge[..] } else { @offsets[..] }
     tone = plan.tones[corner + @center]
-    prove every offset in @offsets {
-      untried.has(offset)
-        or (plan.tones.get(corner + offset) == tone and is_wide.get(corner + offset) == true)
-    } by {
-      if fits { prove is_done(self, plan, corner - 1, is_wide) }
-    }
-
     fits = untried.all(offset => plan.tones[corner + offset] == tone)
+
+    // Trying just the leading edge gives the same answer as trying the whole disc.
     prove fits == has_one_tone(self, plan, corner)
     if fits {
       proof fitting_disc_is_wide(
@@ -208,7 +177,5 @@ fn Footprint.mark_row(self, plan: Plan, y: Int, left: Int, right: Int, edit is_w
       )
       for offset in untried { is_wide[corner + offset] = true }
     }
-
-    prove is_done(self, plan, corner, is_wide)
   }
 }

@@ -7,14 +7,14 @@
 import ./footprint { Area, Footprint }
 import ./plan { Plan, Tone, tone_count }
 import ./sliver_rule {
-  Joins, beside, border, follows_by_joins, has_longest_border, is_join, is_repainted, has_no_sliver,
-  is_connected, is_piece, is_sliver, is_thin,
+  beside, border, follows_by_joins, has_no_sliver, is_connected, is_piece, is_repainted, is_sliver,
+  is_thin,
 }
 import ./wideness { Disc, covers, is_wide_at, keeps_wide, lies_on_tone, marks_wide }
 
 part proofs/ending
+part proofs/marks
 part proofs/pieces
-part proofs/slivers
 
 // `outline` has the tone that lies beyond each unit of the piece's edge.
 type Piece { pixels: List<Int>, outline: List<Tone> }
@@ -42,8 +42,6 @@ pub fn without_slivers(take plan: Plan, tool_width: Int) -> Plan {
   )
   proof sliver_rule.no_joins_yet(plan, tool_width)
   while join_each_sliver(edit plan, tip, edit is_wide) {
-    invariant marks_wide(is_wide, plan, tool_width) and keeps_wide(old plan, plan, tool_width)
-    invariant follows_by_joins(old plan, plan, tool_width)
     decreases total_border(plan)
   }
 
@@ -65,8 +63,6 @@ fn join_each_sliver(edit plan: Plan, tip: Footprint, edit is_wide: [Bool]) -> Bo
   var found_from = List.filled(plan.tones.size, i32(-1))
   proof sliver_rule.no_joins_yet(plan, tip.diameter)
   for start in 0..plan.tones.size {
-    invariant marks_wide(is_wide, plan, tip.diameter) and keeps_wide(old plan, plan, tip.diameter)
-    invariant follows_by_joins(old plan, plan, tip.diameter)
     invariant total_border(plan) + (if has_joined { 1 } else { 0 }) <= total_border(old plan)
     invariant found_from.size == plan.tones.size
       and every at in 0..found_from.size { found_from[at] < start }
@@ -100,6 +96,7 @@ fn join_each_sliver(edit plan: Plan, tip: Footprint, edit is_wide: [Bool]) -> Bo
   has_joined
 }
 
+// Gives these thin pixels a new tone, and keeps the marks on the wide pixels up to date.
 fn join(edit plan: Plan, pixels: [Int], tone: Tone, tip: Footprint, edit is_wide: [Bool]) {
   proved require tip.plan_width == plan.width and marks_wide(is_wide, plan, tip.diameter)
   proved require every at in pixels { is_wide.get(at) == false }
@@ -214,6 +211,9 @@ fn longest_border(outline: [Tone], own: Tone) -> Tone {
 
   var lengths = [0; tone_count], best = own
   for beyond in outline { lengths[beyond] += 1 }
+
+  // Without this step, the proof takes a long search.
+  prove every tone: Tone { lengths[tone] == outline.count(beyond => beyond == tone) }
   for tone in reverse 0..tone_count {
     if lengths[tone] > lengths[best] { best = Tone(tone) }
   }

@@ -36,7 +36,6 @@ proof fn sum_over_plan(pixels: [Int], size: Size, term: fn(Int) -> Int) {
   claim range_list(0, size).sum(term) == pixels.sum(term)
 
   kept = range_list(0, size).filter(at => pixels.has(at))
-  prove kept.all_distinct(at => at)
   prove every at in pixels { kept.has(at) } by { prove range_list(0, size)[at] == at }
   same_members(kept, pixels)
   filter_sum(range_list(0, size), at => pixels.has(at), term)
@@ -49,8 +48,6 @@ proof fn border_is_ways_out(plan: Plan, tool_width: Int, pixels: [Int], own: Ton
     == sum_of_pairs(plan.tones.size, (at, next) => way_out(plan, pixels, tone, at, next))
 
   all = range_list(0, plan.tones.size)
-  prove is_connected(plan, pixels)
-  prove every at in pixels { is_thin(plan, tool_width, at, own) }
   sum_over_plan(
     pixels,
     plan.tones.size,
@@ -83,10 +80,6 @@ proof fn sums_balance(
     == sum_of_pairs(size, before) + 2 * sum_of_pairs(size, gained)
 
   all = range_list(0, size)
-  prove every a in all {
-    all.sum(b => after(a, b)) + all.sum(b => lost(a, b)) + all.sum(b => lost(b, a))
-      == all.sum(b => before(a, b)) + all.sum(b => gained(a, b)) + all.sum(b => gained(b, a))
-  }
 
   sums_of_three(
     all,
@@ -130,8 +123,6 @@ proof fn beside_is_in_plan(plan: Plan, at: Int) {
   require 0 <= at < plan.tones.size
   claim beside(plan, at).all_distinct(next => next)
   claim beside(plan, at).all(next => 0 <= next < plan.tones.size)
-
-  sides_are_beside(plan, at)
 }
 
 // The piece loses its border with `tone`, and gains one with the tone that it had.
@@ -148,7 +139,6 @@ proof fn join_shortens_borders(
     == total_border(before) + 2 * border(before, pixels, own) - 2 * border(before, pixels, tone)
 
   size = before.tones.size
-  prove after.tones.size == size
   prove every at in 0..size {
     every next in 0..size {
       edge(after, at, next)
@@ -159,14 +149,9 @@ proof fn join_shortens_borders(
           + way_out(before, pixels, own, next, at)
     }
   } by {
-    prove beside(after, at) == beside(before, at)
     prove beside(before, at).has(next) == beside(before, next).has(at) by {
       if beside(before, at).has(next) { beside_is_mutual(before, at, next) }
-      if beside(before, next).has(at) { beside_is_mutual(before, next, at) }
     }
-
-    prove if pixels.has(at) { before.tones[at] == own }
-    prove if pixels.has(next) { before.tones[next] == own }
   }
 
   sums_balance(
@@ -176,7 +161,11 @@ proof fn join_shortens_borders(
     (at, next) => edge(before, at, next),
     (at, next) => way_out(before, pixels, own, at, next),
   )
+
+  // This is what's gained.
   border_is_ways_out(before, tool_width, pixels, own, own)
+
+  // This is what's lost.
   border_is_ways_out(before, tool_width, pixels, own, tone)
 }
 

@@ -1,3 +1,4 @@
+// Ties a footprint's offsets to the discs of wideness.stet.
 part of footprint
 
 // The disc has its center, and so did the disc that was one pixel to the left.
@@ -8,12 +9,8 @@ proof fn center_is_covered(diameter: Int, plan_width: Size) {
   claim is_offset(half * (plan_width + 1), diameter, plan_width)
   claim diameter == 1 or is_offset(half * (plan_width + 1) + 1, diameter, plan_width)
 
-  prove is_round(half, half, diameter) by { cases diameter % 2 == 0 }
-  cell_is_offset(half, half, diameter, plan_width)
-  if diameter > 1 {
-    prove is_round(half + 1, half, diameter) by { cases diameter % 2 == 0 }
-    cell_is_offset(half + 1, half, diameter, plan_width)
-  }
+  prove is_round(half, half, diameter)
+  if diameter > 1 { prove is_round(half + 1, half, diameter) }
 }
 
 proof fn cell_is_offset(x: Int, y: Int, diameter: Int, plan_width: Size) {
@@ -25,6 +22,7 @@ proof fn covers_by_offset(disc: Disc, plan_width: Size, at: Int) {
     == is_offset(at - (disc.top * plan_width + disc.left), disc.diameter, plan_width)
 }
 
+// A disc that's on the block never wraps round from one side to the other.
 pub proof fn stays_on_block(disc: Disc, width: Size, height: Size, at: Int) {
   require is_on_block(disc, width, height) and covers(disc, width, at)
   claim 0 <= at < width * height
@@ -50,16 +48,11 @@ proof fn fitting_disc_is_wide(tip: Footprint, plan: Plan, disc: Disc, corner: In
   require is_on_block(disc, plan.width, plan.height) and corner == disc.top * plan.width + disc.left
   require has_one_tone(tip, plan, corner)
   claim every offset in tip.offsets { is_wide_at(plan, tip.diameter, corner + offset) } by {
-    covers_by_offset(disc, plan.width, corner + offset)
-    stays_on_block(disc, plan.width, plan.height, corner + offset)
     prove every at in 0..plan.tones.size {
       if covers(disc, plan.width, at) { plan.tones[at] == plan.tones[corner + offset] }
     } by {
       covers_by_offset(disc, plan.width, at)
-      prove tip.offsets.has(at - corner)
     }
-
-    prove lies_on_tone(disc, plan, plan.tones[corner + offset])
   }
 }
 
@@ -71,12 +64,7 @@ proof fn done_disc_is_marked(tip: Footprint, plan: Plan, disc: Disc, at: Int, is
   claim is_wide.get(at) == true
 
   corner = disc.top * plan.width + disc.left
-  prove every offset in tip.offsets { plan.tones.get(corner + offset) == plan.tones[at] } by {
-    covers_by_offset(disc, plan.width, corner + offset)
-    stays_on_block(disc, plan.width, plan.height, corner + offset)
-  }
+  prove every offset in tip.offsets { plan.tones.get(corner + offset) == plan.tones[at] }
 
-  prove has_one_tone(tip, plan, corner)
   covers_by_offset(disc, plan.width, at)
-  prove tip.offsets.has(at - corner)
 }

@@ -1,16 +1,5 @@
+// The search finds a whole piece and its borders, so a pass that joins nothing leaves no sliver.
 part of slivers
-
-proof fn sides_are_beside(plan: Plan, at: Int) {
-  require 0 <= at < plan.tones.size
-  claim beside(plan, at)
-    == listed(neighbor(plan, at, :left))
-      + listed(neighbor(plan, at, :right))
-      + listed(neighbor(plan, at, :above))
-      + listed(neighbor(plan, at, :below))
-
-  prove (at / plan.width > 0) == (at >= plan.width)
-  prove (at / plan.width + 1 < plan.height) == (at + plan.width < plan.tones.size)
-}
 
 spec fn listed(pixel: Int?) -> [Int] {
   if pixel is some(at) { [at] } else { [] }
@@ -29,10 +18,7 @@ spec fn neighbors(plan: Plan, at: Int, count: Int) -> [Int] {
 
 proof fn neighbors_are_beside(plan: Plan, at: Int) {
   require 0 <= at < plan.tones.size
-  claim beside(plan, at) == neighbors(plan, at, 4) by {
-    sides_are_beside(plan, at)
-    unfold neighbors(plan, at, 4) 5
-  }
+  claim beside(plan, at) == neighbors(plan, at, 4)
 }
 
 proof fn next_side(plan: Plan, at: Int, index: Int) {
@@ -40,8 +26,6 @@ proof fn next_side(plan: Plan, at: Int, index: Int) {
   claim neighbors(plan, at, index + 1)
     == neighbors(plan, at, index) + listed(neighbor(plan, at, Side.all[index]))
   claim if neighbor(plan, at, Side.all[index]) is some(next) { beside(plan, at).has(next) }
-
-  sides_are_beside(plan, at)
 }
 
 proof fn stays_connected(plan: Plan, pixels: [Int], from: Int, next: Int) {
@@ -60,17 +44,6 @@ spec fn is_noted(pixels: [Int], start: Int, before: [i32], after: [i32]) -> Bool
 proof fn beside_is_mutual(plan: Plan, at: Int, next: Int) {
   require beside(plan, at).has(next)
   claim beside(plan, next).has(at)
-
-  prove 0 <= at < plan.tones.size
-
-  sides_are_beside(plan, at)
-  prove if at % plan.width > 0 { (at - 1) % plan.width == at % plan.width - 1 }
-  prove if at % plan.width + 1 < plan.width {
-    (at + 1) % plan.width == at % plan.width + 1 and at + 1 < plan.tones.size
-  }
-
-  prove 0 <= next < plan.tones.size
-  sides_are_beside(plan, next)
 }
 
 // How many of these pixels have `tone`, and can't be in a piece whose tone is `own`.
@@ -117,11 +90,7 @@ proof fn all_in_or_all_out(
   } by {
     all_in_or_all_out(plan, tool_width, first, second, own, earlier)
     beside_is_mutual(plan, first[earlier], first[later])
-    prove is_thin(plan, tool_width, first[earlier], own)
-      and is_thin(plan, tool_width, first[later], own)
   }
-
-  prove is_connected(plan, first)
 }
 
 proof fn pieces_that_meet_are_one(
@@ -144,8 +113,6 @@ proof fn pieces_that_meet_are_one(
     all_in_or_all_out(plan, tool_width, second, first, own, i)
   }
 
-  prove is_connected(plan, first) and is_connected(plan, second)
-
   same_members(first, second)
 }
 
@@ -153,18 +120,6 @@ proof fn same_members(first: [Int], second: [Int]) {
   require first.all_distinct(at => at) and second.all_distinct(at => at)
   require first.all(at => second.has(at)) and second.all(at => first.has(at))
   claim is_permutation(first, second)
-
-  prove every at in first + second { first.count_of(at) == second.count_of(at) } by {
-    listed_once(first, at)
-    listed_once(second, at)
-  }
-}
-
-proof fn listed_once(pixels: [Int], pixel: Int) {
-  require pixels.all_distinct(at => at)
-  claim pixels.count_of(pixel) == if pixels.has(pixel) { 1 } else { 0 }
-
-  if pixels.size > 0 { listed_once(pixels[..pixels.size - 1], pixel) }
 }
 
 spec fn is_in_no_sliver(plan: Plan, tool_width: Int, at: Int) -> Bool {
@@ -190,11 +145,9 @@ proof fn corner_is_no_sliver(plan: Plan, tool_width: Int, corner: [Int], tone: T
       }
     }
   } by {
-    prove own == tone
     pieces_that_meet_are_one(plan, tool_width, pixels, corner, tone, at)
     prove every other: Tone { border(plan, pixels, other) == border(plan, corner, other) } by {
       border_is_outline(plan, tool_width, pixels, tone, other)
-      border_is_outline(plan, tool_width, corner, tone, other)
     }
   }
 }
@@ -211,11 +164,6 @@ proof fn no_sliver_is_left(plan: Plan, tool_width: Int) {
       if is_piece(plan, tool_width, pixels, own) { not is_sliver(plan, tool_width, pixels, own) }
     }
   } by {
-    if pixels.size > 0 {
-      prove is_thin(plan, tool_width, pixels[0], own)
-      prove is_in_no_sliver(plan, tool_width, pixels[0]) and pixels.has(pixels[0])
-    } else {
-      prove every tone: Tone { border(plan, pixels, tone) == 0 }
-    }
+    if pixels.size > 0 { prove is_thin(plan, tool_width, pixels[0], own) }
   }
 }

@@ -1,3 +1,4 @@
+// The marks on the wide pixels stay right after a join.
 part of slivers
 
 // A disc that fitted before a change still fits, since none of its pixels was thin.
@@ -8,22 +9,6 @@ proof fn thin_changes_keep_wide(before: Plan, after: Plan, tool_width: Int) {
   }
 
   claim keeps_wide(before, after, tool_width)
-
-  prove every disc: Disc {
-    every at in 0..before.tones.size {
-      if disc.diameter == tool_width
-          and covers(disc, before.width, at)
-          and lies_on_tone(disc, before, before.tones[at]) {
-        is_wide_at(after, tool_width, at)
-      }
-    }
-  } by {
-    prove every other in 0..before.tones.size {
-      if covers(disc, before.width, other) { is_wide_at(before, tool_width, other) }
-    }
-
-    prove lies_on_tone(disc, after, after.tones[at])
-  }
 }
 
 // So after a change within `area`, only the discs that overlap it have to be tried again.
@@ -45,11 +30,7 @@ proof fn newly_wide_is_nearby(before: Plan, after: Plan, tool_width: Int, area: 
   } by {
     prove every other in 0..before.tones.size {
       if covers(disc, before.width, other) { after.tones[other] == before.tones[other] }
-    } by {
-      footprint.stays_on_block(disc, before.width, before.height, other)
     }
-
-    prove lies_on_tone(disc, before, before.tones[at])
   }
 }
 
