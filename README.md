@@ -10,20 +10,33 @@ Under the picture, Sketch shows the gradients before they become gouge marks, Sl
 
 It's written in Stet, whose pages are experimental. It has been tried only in Chromium, and nobody has yet carved a block from it.
 
-    stet run --watch    # serves the page
-    stet prove          # proves the claims
-    stet test           # needs Node 22.15 or later, and Chromium
-    stet release        # writes the site to site/dist
+    stet run --watch      # serves the page
+    stet prove            # proves the claims
+    stet test --scripts   # needs Node 22.15 or later, Chromium, and Python 3.10 or later
+    stet release          # writes the site to site/dist
 
 ## The rules
 
-**Each stage's raised area lies within the previous stage's, pixel for pixel.** This is proved for any picture. So is that a guide shows as gone exactly what earlier guides cut, and that printing the five mirrored guides in turn on bare paper gives the picture.
+**Each stage's raised area lies within the previous stage's, pixel for pixel.** This is proved for any picture. So is that a guide shows as gone exactly what earlier guides cut, and that printing the five mirrored guides in turn on bare paper gives the picture. The proofs go as far as the bytes of an image: each pixel of a guide is in a color that means what's to be done there, and each pixel of a preview is in its tone's color.
 
-**Inks go from lightest to darkest,** by relative luminance. It's proved that the order has just the inks that you chose, that none is lighter than one before it, and that no ink goes over one with less red, less green and less blue. The formula for luminance is only tested, against published values.
+**Inks go from lightest to darkest,** by relative luminance. It's proved that the order has just the inks that you chose, that none is lighter than one before it, that equally light inks keep the order of their pots, and that no ink goes over one with less red, less green and less blue. The formula for luminance is only tested, against published values.
 
-**A sliver below the tool's width joins the neighboring tone with which it shares the longest border.** It's proved that the tone that's picked has the most of the outline that was found, that it's the sliver's own or one on that outline, and that a round of joining changes no pixel that was found to be wide. Finding the wide parts, the slivers and their outlines, and going on until none is left, are only tested: against a slow, plain model on small random pictures, and on a full-size landscape with each tool.
+**A sliver below the tool's width joins the neighboring tone with which it shares the longest border.** For any picture and any tool, it's proved that:
 
-Everything else is only tested, including the landscape, the gouge marks, and the code that puts the stages on the canvases. Page tests read back points of the preview, the guides and the sheets, their figures, and the sheets' printed size. A saved PNG is checked for its size and for following the stage, but its pixels aren't read.
+- no sliver is left;
+- all that happens is that whole slivers, one at a time, take the tone of their longest border, or the darker in a tie;
+- nothing that's as wide as the tool is changed;
+- the joining comes to an end.
+
+The first three are also proved of every finished landscape, at the width of the tool that it was grown for. They rest on the meaning of "sliver" that's given below, and in rules/wideness.stet and rules/sliver_rule.stet. The order in which slivers are joined is only tested, against a slow, plain model on small random pictures, with each real tool. That model also looks for leftover slivers and lost wide shapes in six full-size landscapes.
+
+### Where the proofs stop
+
+They don't rule out a panic, and they say nothing of the landscape's shapes, the gouge marks, links, or the page itself: which design it grows, and which image it puts on a canvas, a sheet or a file. Those are only tested, and the page only in Chromium.
+
+- **An old link gives the same guides.** Six links, with every tool and every sky, have a fingerprint of every pixel of their five guides. The PNGs that the page saves from those links have to match it too. A change that altered only some other design would go unnoticed.
+- **The sheets.** For one link, test/printed_sheets.py prints the built site to a PDF on A4 and on Letter. It checks that each guide is 20 × 15 cm and isn't flipped, that every pixel matches the fingerprint and the canvas on the screen, and that following the guides gives the picture on the cover.
+- **The rest.** Page tests read back the figures, and some points of the preview and the thumbnails.
 
 ## What the brief left open
 
@@ -37,8 +50,8 @@ Everything else is only tested, including the landscape, the gouge marks, and th
 
 In site/src:
 
-- rules/ has the three rules and their claims.
-- landscape/ paints the layers and cuts their gradients. It runs as Wasm, in a worker. A link holds only the dials and seeds, so a change here alters the pictures that old links show.
+- rules/ has the three rules and their claims, with the lemmas in rules/proofs/.
+- landscape/ paints the layers and cuts their gradients. It runs as Wasm, in a worker. A link holds only the dials and seeds, so a change here can alter the pictures that old links show. If old_links.tests fails, keep its fingerprints, and give the new pictures a new kind of link.
 - studio.stet has the design and its history, tour.stet has what's on show, and ui/ has the views.
 
 It uses Stet's look, icons, tabs, dialog, toasts, tooltips, shortcuts, undo and zoomable. The dials are its own, since Stet has no knob, and each has a plain slider behind it. The strip of stages is buttons and not tabs, because none is selected while you compose. The inks aren't in a sortable list, because their order isn't yours to choose.
