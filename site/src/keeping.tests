@@ -54,3 +54,12 @@ test "looking at a link doesn't replace the saved design, even after a Redo that
   tab.visit("/")
   expect tab.value("Bank") == "100"
 }
+
+test "a reload keeps this tab's design, though another tab has saved one since" {
+  set_time_limit(120s)
+  tab = open_studio()
+  tab.press_in("Bank", "end")
+  open_studio().press_in("Bank", "home")
+  tab.reload()
+  expect tab.value("Bank") == "100"
+}
