@@ -1,4 +1,5 @@
-import test_tabs { css }
+import random
+import test_tabs { BrowserTab, css }
 import ./visits { glance, let_it_grow, open_studio }
 
 with test_tabs
@@ -62,4 +63,33 @@ test "a reload keeps this tab's design, though another tab has saved one since" 
   open_studio().press_in("Bank", "home")
   tab.reload()
   expect tab.value("Bank") == "100"
+}
+
+// Each design here is known by its Bank dial, and every change gives that a new setting.
+type OpenTab { tab: BrowserTab, bank: Int }
+
+test "each tab keeps its design until it's changed there, and a new tab has the last one changed" {
+  set_time_limit(240s)
+  var rng = random.new(each(0..4)), last_changed = 55
+  var tabs = List.filled_by(3, _ => OpenTab { tab: open_studio(), bank: last_changed })
+  for new_bank in 0..16 {
+    edit used = tabs[rng.below(tabs.size)]
+    match rng.below(6) {
+      0 | 1 => {
+        used.tab.type("Bank", "{new_bank}")
+        (used.bank, last_changed) = (new_bank, new_bank)
+      }
+      2 => {
+        used.tab.close()
+        used = OpenTab { tab: open_studio(), bank: last_changed }
+      }
+      3 => {
+        used.tab.visit("/?print={Design {}.code().replace("-55_", "-{new_bank}_")}")
+        used.bank = new_bank
+      }
+      else => used.tab.reload()
+    }
+
+    expect tabs.map(it => it.tab.value("Bank")) == tabs.map(it => "{it.bank}")
+  }
 }
