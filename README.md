@@ -44,7 +44,7 @@ They don't rule out a panic, and they say nothing of the landscape's shapes, the
 - **Ties.** A patch keeps its own tone if that ties for the longest border, and otherwise takes the darker. Slivers are joined in reading order. Inks that are equally light keep the order of their pots, and draw a warning.
 - **Tones.** There are six: bare paper and five opaque inks. So the first stage cuts too. Changing the inks never changes the carving.
 - **The tool** also sets how far apart the gouge marks are. There are six pixels to the millimeter, except for the coarse drafts that show while a dial is held, which can't be saved.
-- **Keeping a design.** The browser keeps the one that was changed last, and a tab never follows another's changes. A link holds a whole design, and the cover sheet has it too. Opening a link leaves your saved design alone until you change something.
+- **Keeping a design.** The browser keeps the one that was changed last, and a new tab opens with it. A tab never follows another's changes, even when it's reloaded, though Undo then opens the newer design. A link holds a whole design, and the cover sheet has it too. Opening a link leaves your saved design alone until you change something.
 
 ## The code
 

@@ -7,10 +7,20 @@ import ./design { Design }
 
 live saved_code = storage.slot<Text>("design", "")
 
+// This is written before she has changed anything, when a notice of failure would only puzzle her.
+live tab_code = storage.slot<Text>("tab-design", "", area: :session, shows_notice: false)
+
+// The design that was changed last, in any tab.
 pub fn saved() -> Design? { design.from_code(@saved_code.value) }
+
+// The design that this tab had before it was reloaded.
+pub fn held() -> Design? { design.from_code(@tab_code.value) }
+
+pub fn hold(chosen: Design) { @tab_code.set(chosen.code()) }
 
 pub fn save(chosen: Design) {
   @saved_code.set(chosen.code())
+  hold(chosen)
 
   // Otherwise a reload would go back to the link's design.
   if router.query("print") is not none { router.replace("?") }

@@ -63,6 +63,21 @@ test "a reload keeps this tab's design, though another tab has saved one since" 
   open_studio().press_in("Bank", "home")
   tab.reload()
   expect tab.value("Bank") == "100"
+
+  // The other tab may have been closed, so its work is still within reach.
+  expect tab.has_text(css(".toast"), "This tab has kept its own design.")
+  tab.click("Undo")
+  expect tab.value("Bank") == "0" and tab.is_disabled("Undo")
+  tab.reload()
+  expect tab.value("Bank") == "0" and tab.is_disabled("Undo") and tab.count(css(".toast")) == 0
+}
+
+test "a tab that has changed nothing keeps its design through a reload too" {
+  set_time_limit(120s)
+  tab = open_studio()
+  open_studio().press_in("Bank", "home")
+  tab.reload()
+  expect tab.value("Bank") == "55"
 }
 
 // Each design here is known by its Bank dial, and every change gives that a new setting.

@@ -1,6 +1,7 @@
 // The design that's being worked on, and the landscape that has been grown from it.
 import worker
 import extra/undo
+import widgets/toasts
 import ./design { Design }
 import ./dials { Dial, Layer }
 import ./keeping
@@ -52,13 +53,22 @@ fn landscape_for(request: Request) -> Landscape {
 }
 
 // The saved design is read only here, so another tab can't change a guide that's being carved from.
-// A link's design goes on top of it, where Undo can take it off again.
+// This tab's own design goes on top of it, and a link's on top of that. Undo takes each off again.
 fn open() {
-  own = keeping.saved()
-  linked = keeping.linked()
-  if linked is not none and own is some(earlier) { @history.record(earlier) }
-  @settled = linked else own else Design {}
+  (saved, held, linked) = (keeping.saved(), keeping.held(), keeping.linked())
+  pile = [saved, held, linked].filter_map(it => it)
+  for above in 1..pile.size {
+    if pile[above - 1] != pile[above] { @history.record(pile[above - 1]) }
+  }
+
+  @settled = pile.last() else Design {}
   @current = @settled
+  if linked is none {
+    keeping.hold(@settled)
+    if @history.can_undo() {
+      toasts.show("This tab has kept its own design. Undo opens the one that was saved last.")
+    }
+  }
 }
 
 // Ends a gesture, which becomes one step for Undo.
