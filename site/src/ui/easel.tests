@@ -62,3 +62,9 @@ test "a guide can be enlarged, and stays so from one stage to the next" {
   wait(1s)
   expect tab.bounding_box(canvas).width.is_near(2.0 * whole, 1.0)
 }
+
+test "the zoom buttons hide none of a guide" {
+  tab = open_studio()
+  tab.click("Stage 5: Indigo")
+  expect not tab.bounding_box("Zoom in").overlaps(tab.bounding_box(css(".easel canvas")))
+}
