@@ -68,3 +68,18 @@ test "the zoom buttons hide none of a guide" {
   tab.click("Stage 5: Indigo")
   expect not tab.bounding_box("Zoom in").overlaps(tab.bounding_box(css(".easel canvas")))
 }
+
+test "in any window, the whole guide is on show with no control or words over it" {
+  set_time_limit(120s)
+  tab = open_studio()
+  tab.click("Carve")
+  for (width, height) in [
+    (320, 568), (390, 800), (800, 390), (768, 1024), (1280, 800), (2560, 1440),
+  ] {
+    tab.resize(width, height)
+    picture = tab.bounding_box(css(".easel canvas"))
+    others = tab.bounding_boxes(css("button, figcaption, .masthead, .controls"))
+    expect others.filter(box => box.overlaps(picture)) == []
+    expect picture == tab.bounding_box("Carving guide")
+  }
+}
