@@ -93,7 +93,7 @@ h2, h3 { font-family: var(--font-heading); }
 
 /* On an upright phone the picture stays in view while the dials scroll under it. */
 @media screen and (max-width: 54rem) and (min-height: 40rem) and (orientation: portrait) {
-  html { scroll-padding-top: min(76vw, 29rem); }
+  html { scroll-padding-top: calc(min(76vw, 29rem) + 2rem); }
   .worktop, .easel { display: contents; }
   .page .easel .mount { position: sticky; top: 0; z-index: 2; }
 }

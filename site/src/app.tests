@@ -17,9 +17,12 @@ test "each step leads to the next, and each fits a phone" {
 
 test "the picture, its stages and all the dials fit a laptop's window" {
   tab = open_studio()
-  for part in [".strip", ".controls"] {
-    box = tab.bounding_box(css(part))
-    expect box.y + box.height <= 800.0
+  for step in ["Compose", "Carve"] {
+    tab.click(step)
+    for part in [".strip", ".controls"] {
+      box = tab.bounding_box(css(part))
+      expect box.y + box.height <= 800.0
+    }
   }
 }
 

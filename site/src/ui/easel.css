@@ -6,7 +6,10 @@
   box-shadow: 0 1px 2px #0003, 0 12px 30px -12px #0006;
 }
 
-.block { border-radius: 0.4rem; background: #5b4636; }
+.block { padding-bottom: 0.25rem; border-radius: 0.4rem; background: #5b4636; }
+
+/* The buttons go below the guide, since in its corner they would hide cuts. */
+.block :global(.zoomable-buttons) { position: static; justify-content: end; margin-top: 0.25rem; }
 
 figcaption {
   display: flex;

@@ -80,6 +80,8 @@ test "in any window, the whole guide is on show with no control or words over it
     picture = tab.bounding_box(css(".easel canvas"))
     others = tab.bounding_boxes(css("button, figcaption, .masthead, .controls"))
     expect others.filter(box => box.overlaps(picture)) == []
-    expect picture == tab.bounding_box("Carving guide")
+    frame = tab.bounding_box("Carving guide")
+    expect frame.x <= picture.x and picture.x + picture.width <= frame.x + frame.width
+    expect (picture.y, picture.height) == (frame.y, frame.height)
   }
 }
