@@ -25,3 +25,7 @@ test "a code with a part that's out of range, missing or extra is refused" {
   expect from_code(first_code.replace("3-1-1", "1000000-1-1")) is none
   expect from_code(first_code.replace("f4d58d", "1f4d58d")) is none
 }
+
+test "a code whose ink has lost a digit is refused" {
+  expect from_code(first_code.replace("f4d58d", "f4d58")) is none
+}
