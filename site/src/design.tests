@@ -29,3 +29,18 @@ test "a code with a part that's out of range, missing or extra is refused" {
 test "a code whose ink has lost a digit is refused" {
   expect from_code(first_code.replace("f4d58d", "f4d58")) is none
 }
+
+test "one slip in typing the inks is refused, or else gives just the inks that were typed" (
+  pots: [Rgb; 5],
+) {
+  [seeds, settings, cut, tool, inks, paper] =
+    Design { pots: pots.list() }.code().split('_').list() else panic("a code has six parts")
+  for at in 0..inks.size {
+    for slip in ["", "0", "A", "-", "+", " "] {
+      for typed in [inks[..at] + slip + inks[at..], inks[..at] + slip + inks[at + 1..]] {
+        code = "{seeds}_{settings}_{cut}_{tool}_{typed}_{paper}"
+        expect from_code(code) is not some(found) or found.code() == code.lower_ascii()
+      }
+    }
+  }
+}
