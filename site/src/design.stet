@@ -45,8 +45,8 @@ fn read_scene(seeds: Str, settings: Str, cut: Str) -> Scene? {
 }
 
 fn read_pots(text: Str) -> Pots? {
+  if text.split('-').list().any(digits => digits.size != 6) { return none }
   codes = try read_numbers(text, ink_count, radix: 16)
-  if codes.any(code => code > 0xffffff) { return none }
   Pots.of(codes.map(code => Rgb(u32(code))))
 }
 

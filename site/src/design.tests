@@ -26,6 +26,10 @@ test "a code with a part that's out of range, missing or extra is refused" {
   expect from_code(first_code.replace("f4d58d", "1f4d58d")) is none
 }
 
+test "an ink may be typed in capitals" {
+  expect from_code(first_code.replace("f4d58d", "F4D58D")) == Design {}
+}
+
 test "a code whose ink has lost a digit is refused" {
   expect from_code(first_code.replace("f4d58d", "f4d58")) is none
 }
