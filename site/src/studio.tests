@@ -68,3 +68,14 @@ test "leaving for the guides in the middle of a drag doesn't leave them as draft
   tab.pointer_up()
   expect picture_width(tab) == "1200" and tab.is_enabled("Save this guide")
 }
+
+// This is all that Chromium says when the button comes up somewhere that the page can't hear it.
+test "a dial lets go when the browser has missed the button's release" {
+  tab = open_studio()
+  tab.point_at(mist_knob(), 0.0, 0.0)
+  tab.pointer_down()
+  tab.point_at(mist_knob(), 0.0, -32.0)
+  tab.fire_event(mist_knob(), "lostpointercapture")
+  tab.point_at(mist_knob(), 0.0, 16.0)
+  expect tab.value("Mist") == "75" and picture_width(tab) == "1200"
+}
