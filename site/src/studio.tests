@@ -79,3 +79,26 @@ test "a dial lets go when the browser has missed the button's release" {
   tab.point_at(mist_knob(), 0.0, 16.0)
   expect tab.value("Mist") == "75" and picture_width(tab) == "1200"
 }
+
+test "however a drag ends, the dial stays put, and its design is finished, saved and one step" {
+  set_time_limit(120s)
+  ending = each("pointerup", "pointercancel", "lostpointercapture")
+  tab = open_studio()
+  for dial in [Dial.sun_across, :mist, :ripples, :bank] {
+    knob = css("[data-dial={dial.name}] svg")
+    turned = dials.setting(Scene {}, dial) + 20
+    tab.point_at(knob, 0.0, 0.0)
+    tab.pointer_down()
+    tab.point_at(knob, 0.0, -32.0)
+    tab.fire_event(knob, ending)
+    tab.point_at(knob, 0.0, 16.0)
+    expect tab.value(dial.label) == "{turned}" and picture_width(tab) == "1200"
+
+    var expected = Design {}
+    dials.setting(edit expected.scene, dial) = turned
+    expect tab.stored(:local, "design") == "\"{expected.code()}\""
+    tab.pointer_up()
+    tab.click("Undo")
+    expect tab.is_disabled("Undo")
+  }
+}
