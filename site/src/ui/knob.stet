@@ -50,6 +50,7 @@ pub view Knob(dial: Dial, setting: Percent, reading: Int, on.turn: Percent, on.r
       on.pointermove={drag(event)}
       on.pointerup={release()}
       on.pointercancel={release()}
+      on.lostpointercapture={if event.target_is_self { release() }}
     >
       <g transform="rotate(135)">
         <circle class="track" r="26" pathLength="360" stroke-dasharray="270 360"/>
