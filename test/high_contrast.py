@@ -5,10 +5,33 @@ A page test can't do this, since it has no way to turn high contrast on.
 """
 from chromium import open_site
 
+
+def check_colors(tab, screen):
+    """Whatever the page has given a color of its own has to be shown in that color."""
+    shown = tab.wait_for("""Array.from(document.querySelectorAll("[style]"))
+        .filter(it => it.style.backgroundColor)
+        .map(it => `${it.style.backgroundColor} as ${getComputedStyle(it).backgroundColor}`)
+        .join(";")""")
+    for pair in shown.split(";"):
+        wanted, got = pair.split(" as ")
+        assert got == wanted, f"{screen} shows {pair}"
+
+
 with open_site("/") as tab:
     tab.call("Emulation.setEmulatedMedia", features=[{"name": "forced-colors", "value": "active"}])
-    tab.click(".strip button")
+    for screen, button in [
+        ("the printing", "figcaption > button"),
+        ("the Ink step", "[role=tab]:nth-child(2)"),
+        ("the Carve step", ".strip button"),
+    ]:
+        tab.click(button)
+        check_colors(tab, screen)
+
     legend = tab.wait_for("""Array.from(
         document.querySelectorAll(".legend .swatch"), it => getComputedStyle(it).backgroundColor
     ).join(" ")""")
     assert legend == "rgb(196, 43, 28) rgb(201, 194, 180) rgb(255, 255, 255)", legend
+
+    tab.click(".takeaways .primary")
+    tab.wait_for("document.querySelector('.leaf') != null")
+    check_colors(tab, "the sheets")
