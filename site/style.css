@@ -76,6 +76,9 @@ h2, h3 { font-family: var(--font-heading); }
 
 .choices [aria-pressed="true"] { border-color: var(--primary); box-shadow: 0 0 0 1px var(--primary); }
 
+/* A color that's set in the markup is an ink, a paper or a legend's, so high contrast must keep it. */
+[style*="background-color"] { forced-color-adjust: none; }
+
 .swatch {
   display: inline-block;
   flex: none;
