@@ -4,6 +4,7 @@ import codec
 import sha256
 import test_tabs { BrowserTab }
 import ./design { Design }
+import ./landscape/gouge { Gouge }
 import ./landscape/landscape { Landscape }
 import ./pictures { Image }
 import ./png_reader
@@ -61,6 +62,31 @@ test "an old link gives the guides that it always gave, pixel for pixel" {
   set_time_limit(120s)
   link = OldLink.all[each(0..OldLink.all.size)]
   expect fingerprint(link) == first_fingerprint(link)
+}
+
+// A link's code, whose numbers depend on nothing but `index`. Every tool meets every sky.
+fn drawn_code(index: Int) -> Text {
+  var hash = sha256.Sha256()
+  hash.add("{index}")
+  bytes = hash.digest()
+  seeds = List.filled_by(4, at => "{bytes.load_be32(4 * at) % 1_000_000}").join("-")
+  settings = List.filled_by(15, at => "{bytes[16 + at] % 101}").join("-")
+  cut = ["rings", "rays", "wind", "still"][index % 4]
+  tool = ["finest", "fine", "medium", "broad", "widest"][index % 5]
+  "{seeds}_{settings}_{cut}_{tool}_f4d58d-eba05f-c4574a-6b3a5b-1f2440_cream"
+}
+
+// Six links can't show a change to something rare, such as a cloud that only just crosses the sun.
+test "three hundred more links give the tones that they always gave, at one pixel to the millimeter" {
+  set_time_limit(120s)
+  var hash = sha256.Sha256()
+  for index in 0..300 {
+    chosen = design.from_code(drawn_code(index)) else panic("an old link still opens")
+    picture = landscape.sketched(chosen.scene, Gouge { width: chosen.tool.millimeters() }, 1)
+    hash.add(picture.sorted_into_tones().tones.map(tone => u8(tone)))
+  }
+
+  expect codec.hex(hash.digest()[..8]) == "abc6e9ad35c6b1b4"
 }
 
 fn saved_by(tab: BrowserTab, button: Str, name: Str) -> Image {
