@@ -15,6 +15,15 @@ It's written in Stet, whose pages are experimental. It has been tried only in Ch
     stet test --scripts   # needs Node 22.15 or later, Chromium, and Python 3.10 or later
     stet release          # writes the site to site/dist
 
+## Questions for the owner
+
+1. **Should narrow points go too?** Some parts that are thinner than the tool stay, along with the corners (see "What counts as a sliver"). With a 3 mm gouge, that can be a spike 1.2 mm wide and 3 mm long, or a hair 0.2 mm wide and 0.7 mm long. A stricter rule would change the guides, so it would need a new kind of link.
+2. **Should the browser keep more than one design?** If you change something in a friend's link, or in a second tab, that replaces your saved design. Undo brings yours back until that tab is reloaded or closed. After that it's lost, unless it's open in another tab or you kept its link. The alternative is a list of recent designs, or an Undo that outlasts a visit.
+3. **Should a link have check digits?** The cover's link is typed by hand, and a wrong digit can give a slightly different landscape with no warning.
+4. **Should every guide on paper be at the block's size?** Only "Print all five guides" is. The browser's own Print gives the guide at about three quarters size, and a saved PNG doesn't say how large to print it.
+5. **Should two inks ever share a name?** An ink of your own is named for the nearest on the shelf, so two grays can both be "Ash gray mix". Only their swatches and stage numbers tell them apart.
+6. **Should the page warn of a stage with nothing to cut?** With several dials at their ends, a landscape can have no bare paper, or an ink that's wholly covered. Its guide just says to cut about 0%.
+
 ## The rules
 
 **Each stage's raised area lies within the previous stage's, pixel for pixel.** This is proved for any picture. So is that a guide shows as gone exactly what earlier guides cut, and that printing the five mirrored guides in turn on bare paper gives the picture. The proofs go as far as the bytes of an image: each pixel of a guide is in a color that means what's to be done there, and each pixel of a preview is in its tone's color.
@@ -23,7 +32,7 @@ It's written in Stet, whose pages are experimental. It has been tried only in Ch
 
 **A sliver below the tool's width joins the neighboring tone with which it shares the longest border.** For any picture and any tool, it's proved that:
 
-- no sliver is left;
+- no sliver is left, though corners, short necks and narrow points can be, and nothing is proved about their size;
 - all that happens is that whole slivers, one at a time, take the tone of their longest border, or the darker in a tie;
 - nothing that's as wide as the tool is changed;
 - the joining comes to an end.
@@ -34,13 +43,13 @@ The first three are also proved of every finished landscape, at the width of the
 
 They don't rule out a panic, and they say nothing of the landscape's shapes, the gouge marks, links, or the page itself: which design it grows, and which image it puts on a canvas, a sheet or a file. Those are only tested, and the page only in Chromium.
 
-- **An old link gives the same guides.** Six links, with every tool and every sky, have a fingerprint of every pixel of their five guides. The PNGs that the page saves from those links have to match it too. A change that altered only some other design would go unnoticed.
+- **An old link gives the same guides.** Six links, with every tool and every sky, have a fingerprint of every pixel of their five guides. The PNGs that the page saves from those links have to match it too. Three hundred more have a fingerprint of their tones at one pixel to the millimeter, before slivers are removed. A change that altered none of these would go unnoticed.
 - **The sheets.** For one link, test/printed_sheets.py prints the built site to a PDF on A4 and on Letter. It checks that each guide is 20 × 15 cm and isn't flipped, that every pixel matches the fingerprint and the canvas on the screen, and that following the guides gives the picture on the cover.
-- **The rest.** Page tests read back the figures, and some points of the preview and the thumbnails.
+- **The rest.** Page tests read back the figures, and some points of the preview and the thumbnails. They also check that each of several tabs keeps its own design, and that nothing lies over a guide. test/high_contrast.py checks the colors of the inks and the legend in high contrast.
 
 ## What the brief left open
 
-- **What counts as a sliver.** A pixel is thin if a disc as wide as the tool can't cover it while staying on one tone and on the block. A connected patch of thin pixels is a sliver, whether it's a speck, a whisker or a neck, unless its longest border is with the wide part of its own tone. That exception keeps corners, which no disc can fill, and it also lets a short neck or a stubby point stay.
+- **What counts as a sliver.** A pixel is thin if a disc as wide as the tool can't cover it while staying on one tone and on the block. A connected patch of thin pixels is a sliver, whether it's a speck, a whisker or a neck, unless its longest border is with the wide part of its own tone. That exception keeps corners, which no disc can fill, and it also lets a short neck or a narrow point stay.
 - **Ties.** A patch keeps its own tone if that ties for the longest border, and otherwise takes the darker. Slivers are joined in reading order. Inks that are equally light keep the order of their pots, and draw a warning.
 - **Tones.** There are six: bare paper and five opaque inks. So the first stage cuts too. Changing the inks never changes the carving.
 - **The tool** also sets how far apart the gouge marks are. There are six pixels to the millimeter, except for the coarse drafts that show while a dial is held, which can't be saved.
