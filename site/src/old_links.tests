@@ -49,7 +49,7 @@ fn fingerprint(link: OldLink) -> Text {
   "{plan.width}x{plan.height} {codec.hex(hash.digest()[..8])}"
 }
 
-table first_fingerprint(link: OldLink) -> Str {
+pub table first_fingerprint(link: OldLink) -> Str {
   :first   => "1200x900 f5ddfef36e6a1eab"
   :rays    => "1200x900 96fe2f6939eb2159"
   :wind    => "1200x900 f156210fb5fb7634"
@@ -109,7 +109,7 @@ table drawn_symbol(pixel: u32) -> u8 {
   else                     => '?'
 }
 
-fn saved_fingerprint(tab: BrowserTab) -> Text {
+pub fn saved_fingerprint(tab: BrowserTab) -> Text {
   var hash = sha256.Sha256(), sizes = Set<Text>()
   tab.click("Carve")
   for stage in 1..=5 {
