@@ -1,5 +1,6 @@
 // A page that plans a reduction print: five inks from one block, which is gradually cut away.
 import site
+import widgets/dialog
 import widgets/shortcuts
 import widgets/tabs
 import widgets/toasts
@@ -47,6 +48,7 @@ view Page() {
       <Controls/>
       <Primer/>
     </main>
+    <dialog.ConfirmDialog/>
     <toasts.ToastList/>
     <tooltips.Tooltips/>
   </div>

@@ -4,6 +4,7 @@ import router
 import storage
 import widgets/toasts
 import ./design { Design }
+import ./kept
 
 live saved_code = storage.slot<Text>("design", "")
 
@@ -18,7 +19,15 @@ pub fn held() -> Design? { design.from_code(@tab_code.value) }
 
 pub fn hold(chosen: Design) { @tab_code.set(chosen.code()) }
 
-pub fn save(chosen: Design) {
+// Saves a change from the design that this tab was showing. If some other design is the saved one,
+// this tab's Undo may never lead back to it, so it's kept first.
+pub fn save(chosen: Design, was_showing: Design) {
+  // A tab that has been asleep hasn't heard what the others have saved.
+  @saved_code.read_again()
+  if saved() is some(replaced) and replaced != was_showing and replaced != chosen {
+    kept.keep(replaced)
+  }
+
   @saved_code.set(chosen.code())
   hold(chosen)
 

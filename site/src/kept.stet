@@ -1,1 +1,47 @@
 // The list of kept prints, which outlasts a visit and which all tabs share.
+import json
+import page
+import storage
+import ./design { Design }
+import ./kept_order { KeptPrint, Stamp, latest_first, next_stamp }
+
+// Each design is stored under its own code. So it can't be there twice, and no tab ever writes the
+// whole list, which could drop what another tab had just added.
+const key_prefix = "kept/"
+
+// This area outlasts a crash. Unlike `storage.records`, it says at once whether a write worked.
+const area = page.StorageArea.unsent
+
+pub var prints = stored()
+
+live other_tabs = storage.watch(key_prefix, on.outside_change: read_again())
+
+pub fn read_again() { @prints = stored() }
+
+fn stored() -> List<KeptPrint> {
+  latest_first(Storage.keys(area).filter_map(key => stored_at(key)))
+}
+
+fn stored_at(key: Str) -> KeptPrint? {
+  KeptPrint {
+    design: try design.from_code(try key.strip_prefix(key_prefix)),
+    stamp: try json.try_decode<Stamp>(try Storage.get(area, key)),
+  }
+}
+
+fn key_of(chosen: Design) -> Text { key_prefix + chosen.code() }
+
+pub fn keep(chosen: Design) {
+  // Keeping one print never removes or alters another.
+  claim before Storage.set(_, key, value) { key == key_of(chosen) and value is not none }
+
+  _ = Storage.set(area, key_of(chosen), json.encode(next_stamp(stored(), Clock.now())))
+  read_again()
+}
+
+pub fn remove(chosen: Design) {
+  claim before Storage.set(_, key, _) { key == key_of(chosen) }
+
+  _ = Storage.set(area, key_of(chosen), none)
+  read_again()
+}

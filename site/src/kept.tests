@@ -1,8 +1,8 @@
 import random
-import test_tabs { BrowserTab, css }
+import test_tabs { BrowserTab, css, open_blank_tab }
 import ./design { Design }
 import ./old_links
-import ./visits { kept_codes, let_it_grow, link_a, open_kept, open_studio }
+import ./visits { kept_codes, let_it_grow, link_a, listed_codes, open_kept, open_studio }
 
 with test_tabs
 
@@ -142,4 +142,74 @@ test "whatever is done in two tabs, both list just the prints that should be kep
     expect used.tab.value("Bank") == "{used.bank}"
     for it in tabs { expect kept_codes(it.tab) == model.kept.map(with_bank) }
   }
+}
+
+test "a design that another tab replaces is listed in both, until it's removed" {
+  set_time_limit(120s)
+  (first, second) = (open_studio(), open_studio())
+  first.type("Bank", "100")
+  first.click("Kept prints")
+  expect first.is_visible("Nothing is kept yet.")
+  second.type("Bank", "0")
+  let_it_grow()
+  expect listed_codes(first) == [with_bank(100)] and kept_codes(second) == [with_bank(100)]
+  second.type("Bank", "5")
+  expect kept_codes(second) == [with_bank(100)]
+
+  second.click("Kept prints")
+  second.click("Remove print 1")
+  second.click("Cancel")
+  expect listed_codes(second) == [with_bank(100)]
+  second.click("Remove print 1")
+  second.click("Remove")
+  let_it_grow()
+  expect listed_codes(second) == [] and listed_codes(first) == []
+  second.click("Close")
+  save_guide(second)
+  first.reload()
+  expect kept_codes(first) == [with_bank(5)]
+}
+
+test "going back from a link, saving the print and looking at the sheets keep nothing" {
+  set_time_limit(120s)
+  tab = open_studio()
+  tab.type("Bank", "20")
+  tab.visit("/?print={link_a}")
+  tab.click("Undo")
+  tab.click("Carve")
+  let_it_grow()
+  tab.click("Save the print")
+  tab.click("Print all five guides")
+  tab.click("Close")
+  expect kept_codes(tab) == []
+}
+
+// People's browsers hold these keys and texts, so they have to go on being read.
+fn store_print(tab: BrowserTab, code: Str, turn: Int, at: Str) {
+  tab.store(:unsent, "kept/{code}", "\{\"turn\":{turn},\"at\":\"{at}\"}", is_heard: false)
+}
+
+test "a tab that has slept through the others' work loses none of it" {
+  tab = open_studio()
+  tab.store(:local, "design", "\"{with_bank(1)}\"", is_heard: false)
+  store_print(tab, with_bank(2), 7, "2027-02-01T12:00:00Z")
+  expect kept_codes(tab) == [with_bank(2)]
+  store_print(tab, with_bank(3), 8, "2027-02-01T12:00:00Z")
+  tab.type("Bank", "4")
+  expect kept_codes(tab) == [1, 3, 2].map(with_bank)
+}
+
+test "each print has her own day when it was last kept, and a wrong clock doesn't spoil the order" {
+  set_time_limit(120s)
+  tab = open_blank_tab()
+  tab.set_time_zone("Asia/Tokyo")
+  tab.visit("/")
+  store_print(tab, with_bank(55), 1, "2026-12-31T20:00:00Z")
+  store_print(tab, with_bank(0), 2, "2099-06-01T00:00:00Z")
+  tab.click("Kept prints")
+  expect tab.texts(css(".kept-print b")) == ["Jun 1, 2099", "Jan 1, 2027"]
+  tab.click("Close")
+  save_guide(tab)
+  tab.click("Kept prints")
+  expect tab.texts(css(".kept-print b")) == ["Mar 1, 2027", "Jun 1, 2099"]
 }

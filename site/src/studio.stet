@@ -79,8 +79,8 @@ pub fn settle() {
 }
 
 fn keep_current() {
+  keeping.save(@current, @settled)
   @settled = @current
-  keeping.save(@settled)
 }
 
 fn change(make_change: fn(edit Design)) {
@@ -105,6 +105,8 @@ pub fn step_forward() {
 pub fn turn(dial: Dial, to: Percent) { dials.setting(edit @current.scene, dial) = to }
 
 pub fn mix(pot: Int, ink: Rgb) { @current.pots[pot] = ink }
+
+pub fn switch_to(chosen: Design) { change(it => it = chosen) }
 
 pub fn choose_inks(set: InkSet) { change(it => it.pots = set.pots()) }
 

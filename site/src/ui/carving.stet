@@ -1,6 +1,7 @@
 // The third step, which walks through the stages one at a time.
 import icons { Icon }
 import ../ink_notes
+import ../kept
 import ../pictures
 import ../rules/inks { ink_count }
 import ../rules/plan { Plan }
@@ -52,6 +53,7 @@ view Takeaways(plan: Plan) {
   var shows_sheets = false
 
   fn save_guide() {
+    kept.keep(studio.current)
     await canvas.download(pictures.guide(plan, tour.stage), "stage-{tour.stage}-mirrored-guide.png")
   }
 

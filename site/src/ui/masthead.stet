@@ -1,9 +1,18 @@
 // The title, and the buttons that act on the whole design.
 import icons { Icon }
 import ../keeping
+import ../kept
 import ../studio
+import ./kept_prints { KeptPrints }
 
 pub view Masthead() {
+  var shows_kept = false
+
+  fn show_kept() {
+    kept.read_again()
+    @shows_kept = true
+  }
+
   <header class="masthead">
     <hgroup>
       <h1>"One Block, Five Inks"</h1>
@@ -36,6 +45,7 @@ pub view Masthead() {
       >
         <Icon name={icons.link}/>
       </button>
+      <button on.click={show_kept()}><Icon name={icons.images}/>"Kept prints"</button>
       <button data-tip="Turn every dial at random" on.click={studio.surprise()}>
         <Icon name={icons.dices}/>"Surprise me"
       </button>
@@ -48,4 +58,5 @@ pub view Masthead() {
       </button>
     </div>
   </header>
+  if @shows_kept { <KeptPrints on.close={@shows_kept = false}/> }
 }

@@ -3,6 +3,7 @@ import icons { Icon }
 import widgets/dialog
 import ../ink_notes
 import ../keeping
+import ../kept
 import ../pictures
 import ../rules/inks { ink_count }
 import ../rules/plan { Plan }
@@ -13,11 +14,16 @@ import ./guide { GuideCanvas, Instructions, Legend }
 import ./inking { Swatch }
 
 pub view Sheets(on.close) {
+  fn print() {
+    kept.keep(studio.current)
+    Window.print()
+  }
+
   <dialog.Dialog class="sheets" aria-label="Sheets to print" on.close={on.close()}>
     <header class="toolbar">
       <p>"Six sheets for A4 or Letter. Print them at 100%, so that the guides match your block."</p>
       <button on.click={on.close()}>"Close"</button>
-      <button class="primary" disabled={not studio.is_ready} on.click={Window.print()}>
+      <button class="primary" disabled={not studio.is_ready} on.click={print()}>
         <Icon name={icons.printer}/>"Print the sheets"
       </button>
     </header>

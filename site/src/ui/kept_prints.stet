@@ -1,0 +1,64 @@
+// The list of kept prints, to open or remove.
+import icons { Icon }
+import locale
+import widgets/dialog
+import ../design { Design }
+import ../kept
+import ../kept_order { KeptPrint }
+import ../studio
+
+fn ask_to_remove(chosen: Design) {
+  is_sure = await dialog.confirm(
+    "Remove this print?",
+    detail: "Undo won't bring it back. If you're carving it, hold on to its link or its sheets.",
+    accept: "Remove",
+    is_destructive: true,
+  )
+
+  if is_sure { kept.remove(chosen) }
+}
+
+pub view KeptPrints(on.close) {
+  <dialog.Dialog class="kept" aria-label="Your kept prints" on.close={on.close()}>
+    <header>
+      <h2>"Kept prints"</h2>
+      <button on.click={on.close()}>"Close"</button>
+    </header>
+    <p class="muted">
+      "A design is kept in this browser when you save or print its guides, or when a change to "
+      "another design would replace it."
+    </p>
+    if kept.prints.is_empty() { <p class="empty">"Nothing is kept yet."</p> }
+    <ul tabindex="-1">
+      for index, print in kept.prints key print.design.code() row_height 106 {
+        <Row print={print} place={index + 1} on.open={on.close()}/>
+      }
+    </ul>
+  </dialog.Dialog>
+}
+
+view Row(print: KeptPrint, place: Int, on.open) {
+  fn open() {
+    studio.switch_to(print.design)
+    on.open()
+  }
+
+  <li class="kept-print">
+    <div class="words">
+      <b>{locale.moment_date(print.stamp.at)}</b>
+      <small class="muted">"{print.design.tool.label()} gouge"</small>
+    </div>
+    <div class="row">
+      <button aria-label="Open print {place}" data-code={print.design.code()} on.click={open()}>
+        "Open"
+      </button>
+      <button
+        class="ghost icon"
+        aria-label="Remove print {place}"
+        on.click={await ask_to_remove(print.design)}
+      >
+        <Icon name={icons.trash_2}/>
+      </button>
+    </div>
+  </li>
+}
