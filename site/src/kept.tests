@@ -2,7 +2,7 @@ import random
 import test_tabs { BrowserTab, css, open_blank_tab }
 import ./design { Design }
 import ./old_links
-import ./visits { kept_codes, let_it_grow, link_a, listed_codes, open_kept, open_studio }
+import ./visits { color_at, kept_codes, let_it_grow, link_a, listed_codes, open_kept, open_studio }
 
 with test_tabs
 
@@ -212,4 +212,45 @@ test "each print has her own day when it was last kept, and a wrong clock doesn'
   save_guide(tab)
   tab.click("Kept prints")
   expect tab.texts(css(".kept-print b")) == ["Mar 1, 2027", "Jun 1, 2099"]
+}
+
+test "each print has a picture of its own landscape, in its own inks and paper" {
+  tab = open_studio()
+  tab.type("Sun across", "0")
+
+  // These pots are out of order.
+  glacier = old_links.code(:first)
+    .replace("f4d58d-eba05f-c4574a-6b3a5b-1f2440_cream", "16181f-cfe3df-4a84a8-8dbcc6-224a78_buff")
+
+  store_print(tab, glacier, 2, "2027-02-01T12:00:00Z")
+  store_print(tab, old_links.code(:lowest), 1, "2027-02-01T12:00:00Z")
+  tab.click("Kept prints")
+  let_it_grow()
+
+  // These are the sun, the sky and a hill.
+  shown = [1, 2].map(place => {
+    [(126.0, 26.0), (60.0, 12.0), (112.0, 71.0)]
+      .map(((x, y)) => color_at(tab, x, y, canvas: "canvas[aria-label='Print {place}']"))
+      .join(" ")
+  })
+
+  expect shown == ["f2e3c0 8dbcc6 4a84a8", "000000 000000 000000"]
+}
+
+test "a long list draws few pictures, fits a phone, and can be opened to its end" {
+  set_time_limit(120s)
+  tab = open_studio()
+  tab.resize(320, 568)
+  for bank in 0..=100 {
+    store_print(tab, with_bank(bank), bank, "2027-02-01T12:00:00Z")
+  }
+
+  tab.click("Kept prints")
+  let_it_grow()
+  expect 3 <= tab.count(css(".kept-print canvas")) <= 20
+  expect not tab.overflows_horizontally(css("html, dialog, .kept-print"))
+  tab.scroll_by(css("dialog"), 0.0, 100_000.0)
+  let_it_grow()
+  tab.click("Open print 101")
+  expect tab.value("Bank") == "0"
 }

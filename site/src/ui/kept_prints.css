@@ -6,10 +6,12 @@ ul { margin: 0; padding: 0; outline: none; list-style: none; }
 .kept-print {
   display: flex;
   align-items: center;
-  gap: 0.25rem 1rem;
+  gap: 1rem;
   margin: 0;
   padding-block: 0.5rem;
   border-top: 1px solid var(--border);
 }
 
-.words { display: grid; flex: 1; }
+.thumbnail { flex: none; width: 7.5rem; aspect-ratio: 4 / 3; box-shadow: 0 1px 3px #0004; }
+.words { display: grid; }
+.about { display: flex; flex: 1; flex-wrap: wrap; align-items: center; justify-content: space-between; gap: 0.25rem 1rem; }

@@ -1,11 +1,17 @@
 // The list of kept prints, to open or remove.
 import icons { Icon }
 import locale
+import worker
 import widgets/dialog
 import ../design { Design }
 import ../kept
 import ../kept_order { KeptPrint }
+import ../landscape/landscape
+import ../pictures
+import ../rules/inks { InkOrder, Rgb, ink_count }
+import ../rules/plan { Plan }
 import ../studio
+import ./canvas { Canvas }
 
 fn ask_to_remove(chosen: Design) {
   is_sure = await dialog.confirm(
@@ -25,8 +31,8 @@ pub view KeptPrints(on.close) {
       <button on.click={on.close()}>"Close"</button>
     </header>
     <p class="muted">
-      "A design is kept in this browser when you save or print its guides, or when a change to "
-      "another design would replace it."
+      "This browser keeps a design when you save or print its guides. It also keeps your latest "
+      "design if you go on to change a different one, from a link or in another tab."
     </p>
     if kept.prints.is_empty() { <p class="empty">"Nothing is kept yet."</p> }
     <ul tabindex="-1">
@@ -44,21 +50,46 @@ view Row(print: KeptPrint, place: Int, on.open) {
   }
 
   <li class="kept-print">
-    <div class="words">
-      <b>{locale.moment_date(print.stamp.at)}</b>
-      <small class="muted">"{print.design.tool.label()} gouge"</small>
-    </div>
-    <div class="row">
-      <button aria-label="Open print {place}" data-code={print.design.code()} on.click={open()}>
-        "Open"
-      </button>
-      <button
-        class="ghost icon"
-        aria-label="Remove print {place}"
-        on.click={await ask_to_remove(print.design)}
-      >
-        <Icon name={icons.trash_2}/>
-      </button>
+    <Thumbnail chosen={print.design} label="Print {place}"/>
+    <div class="about">
+      <div class="words">
+        <b>{locale.moment_date(print.stamp.at)}</b>
+        <small class="muted">"{print.design.tool.label()} gouge"</small>
+      </div>
+      <div class="row">
+        <button aria-label="Open print {place}" data-code={print.design.code()} on.click={open()}>
+          "Open"
+        </button>
+        <button
+          class="ghost icon"
+          aria-label="Remove print {place}"
+          on.click={await ask_to_remove(print.design)}
+        >
+          <Icon name={icons.trash_2}/>
+        </button>
+      </div>
     </div>
   </li>
 }
+
+// Only the rows near the visible ones are drawn, so a long list grows few landscapes.
+view Thumbnail(chosen: Design, label: Str) {
+  var plan: Plan? = none
+
+  live colors = pictures.tone_colors(Rgb(chosen.paper.code), InkOrder(chosen.pots))
+
+  task grow {
+    restart on chosen
+
+    wanted = chosen
+    @plan = await worker.run(() => draft_of(wanted)) else draft_of(wanted)
+  }
+
+  <div class="thumbnail" style.background-color="{@colors[0].color()}">
+    if @plan is some(plan) {
+      <Canvas image={pictures.print(plan, ink_count, @colors)} label={label}/>
+    }
+  </div>
+}
+
+fn draft_of(chosen: Design) -> Plan { landscape.grow(chosen.scene, chosen.tool, :draft).plan }
