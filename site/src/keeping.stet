@@ -25,7 +25,7 @@ pub fn save(chosen: Design, was_showing: Design) {
   // A tab that has been asleep hasn't heard what the others have saved.
   @saved_code.read_again()
   if saved() is some(replaced) and replaced != was_showing and replaced != chosen {
-    kept.keep(replaced)
+    kept.keep(replaced, subject: "Your earlier design")
   }
 
   @saved_code.set(chosen.code())

@@ -2,7 +2,9 @@
 import json
 import page
 import storage
+import widgets/toasts
 import ./design { Design }
+import ./keeping
 import ./kept_order { KeptPrint, Stamp, latest_first, next_stamp }
 
 // Each design is stored under its own code. So it can't be there twice, and no tab ever writes the
@@ -31,12 +33,26 @@ fn stored_at(key: Str) -> KeptPrint? {
 
 fn key_of(chosen: Design) -> Text { key_prefix + chosen.code() }
 
-pub fn keep(chosen: Design) {
+pub fn keep(chosen: Design, subject: Str = "This design") {
+  if not store(chosen) { warn_not_kept(chosen, subject) }
+  read_again()
+}
+
+fn store(chosen: Design) -> Bool {
   // Keeping one print never removes or alters another.
   claim before Storage.set(_, key, value) { key == key_of(chosen) and value is not none }
 
-  _ = Storage.set(area, key_of(chosen), json.encode(next_stamp(stored(), Clock.now())))
-  read_again()
+  Storage.set(area, key_of(chosen), json.encode(next_stamp(stored(), Clock.now())))
+}
+
+// A design that has just been replaced may be nowhere else, so the warning offers its link.
+action warn_not_kept(chosen: Design, subject: Text) {
+  skip if running for chosen
+
+  warning = "{subject} wasn't kept, because this browser can't store the list of kept prints."
+  if await toasts.show_with_button(warning, "Copy its link", kind: :error, duration: 0s) {
+    keeping.copy_link(chosen)
+  }
 }
 
 pub fn remove(chosen: Design) {

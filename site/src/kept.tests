@@ -1,5 +1,5 @@
 import random
-import test_tabs { BrowserTab, css, open_blank_tab }
+import test_tabs { BrowserTab, css, open_blank_tab, wait }
 import ./design { Design }
 import ./old_links
 import ./visits { color_at, kept_codes, let_it_grow, link_a, listed_codes, open_kept, open_studio }
@@ -253,4 +253,34 @@ test "a long list draws few pictures, fits a phone, and can be opened to its end
   let_it_grow()
   tab.click("Open print 101")
   expect tab.value("Bank") == "0"
+}
+
+test "if the list can't be stored, she's told once, and still gets her guides" {
+  set_time_limit(120s)
+  tab = open_studio()
+  store_print(tab, with_bank(0), 1, "2027-02-01T12:00:00Z")
+  tab.set_storage_full(true)
+  for is_printing in [false, true] {
+    for _ in 0..2 {
+      if is_printing { print_sheets(tab) } else { save_guide(tab) }
+    }
+
+    wait(1m)
+    expect tab.count(css(".toast"), showing: "This design wasn't kept") == 1
+    tab.click("Dismiss")
+  }
+
+  expect tab.downloads().size == 2 and kept_codes(tab) == [with_bank(0)]
+}
+
+test "if a design that's being replaced can't be kept, she's told, and is offered its link" {
+  tab = open_studio()
+  tab.type("Bank", "20")
+  tab.visit("/?print={link_a}")
+  tab.set_storage_full(true)
+  tab.type("Bank", "0")
+  expect tab.has_text(css(".toast"), "Your earlier design wasn't kept")
+  tab.click("Copy its link")
+  let_it_grow()
+  expect tab.copied() is some(link) and link.ends_with("/?print={with_bank(20)}")
 }
