@@ -112,3 +112,12 @@ test "an earlier landscape can't be printed while a new one is growing" {
   let_it_grow()
   expect tab.count(css(".leaf")) == 6 and tab.is_enabled("Print the sheets")
 }
+
+test "the browser's own Print gives guides at the block's size from the Carve step" {
+  set_time_limit(120s)
+  tab = open_studio()
+  tab.click("Carve")
+  tab.set_printing(true)
+  widths = tab.bounding_boxes(css("canvas[aria-label*='carving guide']")).map(box => box.width)
+  expect widths.map(width => (width * 25.4 / 96.0).round()) == [200.0].repeat(5)
+}
