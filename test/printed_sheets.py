@@ -1,5 +1,5 @@
 #!/usr/bin/env python3
-"""Opens an old link on the built site, prints its sheets to a PDF, and reads every pixel back.
+"""Opens an old link on the built site, prints each screen to a PDF, and reads every pixel back.
 
 A page test can't do this, since it reads a canvas one point at a time and never sees the paper.
 """
@@ -54,22 +54,18 @@ def symbols(rgb):
     return "".join(SYMBOLS.get(rgb[at:at + 3].hex(), "?") for at in range(0, len(rgb), 3))
 
 
-def check(on_screen, pdf):
-    pages = pictures_by_page(pdf)
-
-    # The first page also has the studio's pictures, which are hidden behind the cover.
-    pages[0] = pages[0][-1:]
+def check(on_screen, pages):
     assert [len(pictures) for pictures in pages] == [1, 2, 2, 2, 2, 2], "it isn't six whole sheets"
     for (_, matrix), *_ in pages:
         # A negative number here would be a picture that has been flipped.
         is_true_size = all(abs(got - mm) < 0.2 for got, mm in zip(matrix, (200, 0, 0, 150)))
         assert is_true_size, f"a picture is printed as {matrix} mm"
 
-    printed = [pictures[0][0] for pictures in pages[1:]]
-    guides = [symbols(rgb) for rgb in printed]
+    on_paper = [pictures[0][0] for pictures in pages[1:]]
+    guides = [symbols(rgb) for rgb in on_paper]
     fingerprint = hashlib.sha256("".join(guides).encode()).hexdigest()[:16]
     assert fingerprint == FINGERPRINT, "the printed guides aren't those that this link always gave"
-    assert on_screen == printed, "the guides on the screen aren't those on the sheets"
+    assert on_screen == on_paper, "the guides on the screen aren't those on the sheets"
 
     # Follow the sheets as she would: ink what's raised, and turn the block over onto the paper.
     paper = [[TONES[0]] * WIDTH for _ in range(HEIGHT)]
@@ -82,6 +78,10 @@ def check(on_screen, pdf):
     assert pages[0][0][0] == b"".join(map(b"".join, paper)), "the guides don't print the cover"
 
 
+def printed(tab):
+    return {name: pictures_by_page(tab.print_to_pdf(*size)) for name, size in PAPER_INCHES.items()}
+
+
 def main():
     with open_site(f"/?print={LINK}") as tab:
         on_screen = []
@@ -90,10 +90,27 @@ def main():
             on_screen.append(tab.canvas_rgb(f".easel canvas[aria-label$='stage {stage}']"))
         tab.click(".takeaways .primary")
         tab.wait_for("""document.querySelector("[data-stage='5'] > canvas[width]") != null""")
-        pdfs = {name: tab.print_to_pdf(*inches) for name, inches in PAPER_INCHES.items()}
-    for name, pdf in pdfs.items():
+        sheets = printed(tab)
+        for screen, button in [
+            ("the Carve step", ".toolbar button"),
+            ("the Ink step", "[role=tab]:nth-child(2)"),
+            ("the Compose step", "[role=tab]:nth-child(1)"),
+            ("the kept prints", ".masthead button:nth-child(4)"),
+            ("the question about removing one", "[aria-label='Remove print 1']"),
+        ]:
+            tab.click(button)
+            assert printed(tab) == sheets, f"{screen} doesn't print as the six sheets"
+
+        # A dial has moved, and hasn't been let go.
+        tab.wait_for("""{
+            const dial = document.querySelector("[aria-label=Mist]")
+            dial.value = 0
+            dial.dispatchEvent(new Event("input", { bubbles: true }))
+        }""")
+        assert printed(tab) == {"A4": [[]], "Letter": [[]]}, "a draft prints more than a line"
+    for name, pages in sheets.items():
         print(f"Checking the sheets on {name}", flush=True)
-        check(on_screen, pdf)
+        check(on_screen, pages)
 
 
 main()

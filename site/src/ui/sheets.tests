@@ -1,6 +1,6 @@
-import test_tabs { css }
+import test_tabs { BrowserTab, css, open_tab }
 import ../old_links
-import ../visits { color_at, let_it_grow, open_studio }
+import ../visits { color_at, kept_codes, let_it_grow, link_a, open_studio }
 
 with test_tabs
 
@@ -120,4 +120,61 @@ test "the browser's own Print gives guides at the block's size from the Carve st
   tab.set_printing(true)
   widths = tab.bounding_boxes(css("canvas[aria-label*='carving guide']")).map(box => box.width)
   expect widths.map(width => (width * 25.4 / 96.0).round()) == [200.0].repeat(5)
+}
+
+// The words that the browser's own Print puts on paper, and its count of pictures.
+fn printout(tab: BrowserTab) -> (Text, Int) {
+  tab.set_printing(true)
+  shown = (tab.texts(css("body")).join(""), tab.count(css("canvas")))
+  tab.set_printing(false)
+  shown
+}
+
+test "whatever is on show, the browser's Print gives just the six sheets, and keeps their design" {
+  set_time_limit(240s)
+  tab = open_studio("/?print={link_a}")
+  by_step = ["Compose", "Watch it print", "Ink", "Carve", "Copy a link"].map(button => {
+    tab.click(button)
+    printout(tab)
+  })
+
+  expect kept_codes(tab) == [link_a]
+  tab.click("Print all five guides")
+  sheets = (tab.texts(css(".leaf")).join(" "), 11)
+  expect by_step == [sheets].repeat(5) and printout(tab) == sheets
+}
+
+test "the browser's Print follows each change to the design" {
+  set_time_limit(120s)
+  tab = open_studio("/?print={link_a}")
+  _ = printout(tab)
+  tab.click("2 mm")
+  let_it_grow()
+  changed = link_a.replace("widest", "broad")
+  expect printout(tab).0.contains(changed) and kept_codes(tab) == [changed, link_a]
+}
+
+test "while the landscape is a draft or growing, the browser's Print says to wait, and keeps nothing" {
+  set_time_limit(120s)
+  waiting = ("Wait until the landscape has finished growing, and then print again.", 0)
+  tab = open_tab("/")
+  expect printout(tab) == waiting
+  let_it_grow()
+
+  knob = css("[data-dial=mist] svg")
+  tab.point_at(knob, 0.0, 0.0)
+  tab.pointer_down()
+  tab.point_at(knob, 0.0, -32.0)
+  let_it_grow()
+  expect printout(tab) == waiting
+  tab.pointer_up()
+  let_it_grow()
+
+  // A preview that's still open when the landscape is ready mustn't show what wasn't kept.
+  tab.click("Regrow")
+  tab.set_printing(true)
+  let_it_grow()
+  expect tab.texts(css("body")) == [waiting.0]
+  tab.set_printing(false)
+  expect kept_codes(tab) == []
 }
