@@ -100,3 +100,9 @@ h2, h3 { font-family: var(--font-heading); }
   .worktop, .easel { display: contents; }
   .page .easel .mount { position: sticky; top: 0; z-index: 2; }
 }
+
+/* Only the sheets go on paper. With any padding they're too wide for Letter, and would be shrunk. */
+@media print {
+  .page { max-width: none; padding: 0; }
+  .page > :not(.printout), body > :not(.page) { display: none; }
+}

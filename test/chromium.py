@@ -69,7 +69,6 @@ class Tab:
         }}"""))
 
     def print_to_pdf(self, width, height):
-        self.wait_for("document.getAnimations().every(it => it.playState != 'running')")
         paper = {"paperWidth": width, "paperHeight": height, "preferCSSPageSize": True}
         return base64.b64decode(self.call("Page.printToPDF", **paper)["data"])
 

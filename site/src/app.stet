@@ -14,6 +14,7 @@ import ./ui/easel { Guide, Preview }
 import ./ui/inking { InksPanel }
 import ./ui/masthead { Masthead }
 import ./ui/primer { NextStep, Primer }
+import ./ui/sheets { Printout }
 
 const config = site.Config { base: "./", wasm: ["site/src/landscape/landscape"] }
 
@@ -51,6 +52,7 @@ view Page() {
     <dialog.ConfirmDialog/>
     <toasts.ToastList/>
     <tooltips.Tooltips/>
+    <Printout/>
   </div>
 }
 

@@ -26,6 +26,7 @@
 .ruler { width: 50mm; border: 0.3mm solid; border-top: none; text-align: center; }
 
 @media screen {
+  .printout { display: none; }
   .sheets { width: 68rem; max-width: 96vw; background: var(--bench); }
   .leaf { margin-top: 1rem; padding: 3%; box-shadow: 0 1px 4px #0004; }
 }
@@ -36,9 +37,6 @@
 
 /* A guide has to come out at exactly the block's size. */
 @media print {
-  /* With the dialog's padding a sheet is too wide for Letter, and the browser would shrink it. */
-  .sheets { padding: 0; }
-  .toolbar { display: none; }
   .leaf { grid-template-columns: 200mm 50mm; margin: 0; padding: 0.5mm; break-inside: avoid; }
   .leaf + .leaf { break-before: page; }
 }

@@ -1,6 +1,8 @@
 // Sheets to take to the bench: a cover, and a guide at the block's real size for each stage.
+import browser
 import icons { Icon }
 import widgets/dialog
+import ../design { Design }
 import ../ink_notes
 import ../keeping
 import ../kept
@@ -13,9 +15,30 @@ import ./canvas { Canvas }
 import ./guide { GuideCanvas, Instructions, Legend }
 import ./inking { Swatch }
 
+// Sheets are only drawn for paper once they're asked for, or they would slow every change.
+var sent_to_print: Design? = none
+
+fn prepare_printout() {
+  @sent_to_print = if studio.is_ready { studio.current } else { none }
+  if @sent_to_print is some(chosen) { kept.keep(chosen) }
+}
+
+// This is all that ever goes on paper, however the printing was begun. A screen never shows it.
+pub view Printout() {
+  <div class="printout" on.mount={window.on_beforeprint(_ => prepare_printout())}>
+    if @sent_to_print == studio.current and studio.is_ready {
+      <Leaves/>
+    } else {
+      <p>"Wait until the landscape has finished growing, and then print again."</p>
+    }
+  </div>
+}
+
 pub view Sheets(on.close) {
+  // The page may not be drawn again while its own call to print is under way.
   fn print() {
-    kept.keep(studio.current)
+    prepare_printout()
+    await next_draw()
     Window.print()
   }
 
@@ -23,15 +46,19 @@ pub view Sheets(on.close) {
     <header class="toolbar">
       <p>"Six sheets for A4 or Letter. Print them at 100%, so that the guides match your block."</p>
       <button on.click={on.close()}>"Close"</button>
-      <button class="primary" disabled={not studio.is_ready} on.click={print()}>
+      <button class="primary" disabled={not studio.is_ready} on.click={await print()}>
         <Icon name={icons.printer}/>"Print the sheets"
       </button>
     </header>
-    if studio.is_ready and studio.grown is some(grown) {
-      <Cover plan={grown.plan}/>
-      for stage in 1..=ink_count { <StageSheet plan={grown.plan} stage={Stage(stage)}/> }
-    }
+    <Leaves/>
   </dialog.Dialog>
+}
+
+view Leaves() {
+  if studio.is_ready and studio.grown is some(grown) {
+    <Cover plan={grown.plan}/>
+    for stage in 1..=ink_count { <StageSheet plan={grown.plan} stage={Stage(stage)}/> }
+  }
 }
 
 view Cover(plan: Plan) {

@@ -29,7 +29,7 @@ test "each stage has a sheet with its own guide, which prints at the block's rea
 
   // This part of the sky takes the second ink, so it stands until stage 3 cuts it.
   sky = [1, 2, 4, 5].map(
-    stage => color_at(tab, 140.0, 12.0, canvas: "[data-stage='{stage}'] > canvas")
+    stage => color_at(tab, 140.0, 12.0, canvas: ".printout [data-stage='{stage}'] > canvas")
   )
   expect sky == ["c9c2b4", "c9c2b4", "ffffff", "ffffff"]
 }
@@ -125,7 +125,7 @@ test "the browser's own Print gives guides at the block's size from the Carve st
 // The words that the browser's own Print puts on paper, and its count of pictures.
 fn printout(tab: BrowserTab) -> (Text, Int) {
   tab.set_printing(true)
-  shown = (tab.texts(css("body")).join(""), tab.count(css("canvas")))
+  shown = (tab.texts(css("body")).join(""), tab.texts(css("canvas")).size)
   tab.set_printing(false)
   shown
 }
@@ -177,4 +177,17 @@ test "while the landscape is a draft or growing, the browser's Print says to wai
   expect tab.texts(css("body")) == [waiting.0]
   tab.set_printing(false)
   expect kept_codes(tab) == []
+}
+
+test "the sheets are printed even if they can't be kept, and the warnings stay off the paper" {
+  set_time_limit(120s)
+  tab = open_studio()
+  tab.set_storage_full(true)
+  tab.click("2 mm")
+  let_it_grow()
+  (words, picture_count) = printout(tab)
+  expect tab.has_text(css(".toast"), "This design wasn't kept") and picture_count == 11
+  tab.click("Carve")
+  tab.click("Print all five guides")
+  expect words == tab.texts(css(".leaf")).join(" ")
 }
