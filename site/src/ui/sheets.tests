@@ -1,3 +1,4 @@
+import codec
 import test_tabs { BrowserTab, css, open_tab }
 import ../old_links
 import ../visits { color_at, kept_codes, let_it_grow, link_a, open_studio }
@@ -50,6 +51,19 @@ test "a guide and the print are saved as PNG files at full size" {
   }
 
   expect files[0].body != files[1].body
+}
+
+test "a saved guide and the saved print each record 6,000 pixels to the meter, both ways" {
+  set_time_limit(120s)
+  tab = open_studio()
+  tab.click("Carve")
+  tab.click("Save this guide")
+  tab.click("Save the print")
+  let_it_grow()
+
+  // This is a whole pHYs chunk. Its checksum is from Python's zlib.
+  chunk = codec.from_hex("000000097048597300001770000017700175687526") else panic("it's hex")
+  expect tab.downloads().map(file => file.body.contains(chunk)) == [true, true]
 }
 
 test "an earlier landscape can't be saved while a new one is growing" {
