@@ -94,6 +94,7 @@ fn saved_by(tab: BrowserTab, button: Str, name: Str) -> Image {
   let_it_grow()
   file = tab.downloads().last() else panic("nothing was saved")
   if file.name != name { panic("the file has the wrong name") }
+  expect png_reader.millimeters(file.body) == (200.0, 150.0)
   png_reader.decode(file.body)
 }
 

@@ -1,5 +1,6 @@
 // Reads the PNGs that a browser makes from a canvas, so that tests can see every pixel of one. It
-// follows RFC 1951 and RFC 2083, and doesn't look at checksums.
+// follows RFC 1951 and RFC 2083, and doesn't look at zlib's checksum.
+import crc
 import ./pictures { Image }
 
 type Bits { bytes: List<u8>, at: Int }
@@ -110,18 +111,42 @@ fn predicted(filter: u8, left: Int, above: Int, corner: Int) -> Int {
   }
 }
 
+data Chunk { name: Text, body: List<u8> }
+
+fn chunks(png: [u8]) -> List<Chunk> {
+  var found = List<Chunk>(), at = 8
+  while png.be32(at) is some(size) {
+    end = at + 8 + size
+    if png.be32(end) != crc.crc32(0, png[at + 4..end]) { panic("a chunk is damaged") }
+    found.push(Chunk { name: png[at + 4..at + 8].utf8_lossy(), body: png[at + 8..end] })
+    at = end + 4
+  }
+
+  found
+}
+
+// The size at which a picture program prints the file. It has to give one scale, in pixels to the
+// meter, between its header and its pixels.
+pub fn millimeters(png: [u8]) -> (F64, F64)? {
+  all = chunks(png)
+  [scale] = all.filter(chunk => chunk.name == "pHYs") else return none
+  names = all.map(chunk => chunk.name)
+  if names[0] != "IHDR" or (try names.find("IDAT")) < (try names.find("pHYs")) { return none }
+  if scale.body[8..] != [1] { return none }
+
+  sides = [0, 4].map(
+    at => 1000.0 * F64(all[0].body.load_be32(at)) / F64(scale.body.load_be32(at))
+  )
+  (sides[0], sides[1])
+}
+
 pub fn decode(png: [u8]) -> Image {
   require png[1..].starts_with("PNG")
 
   // It has eight bits each of red, green, blue and opacity, and isn't interlaced.
   require png[24..29] == [8, 6, 0, 0, 0]
 
-  var zlib = List<u8>(), chunk = 8
-  while png.be32(chunk) is some(size) {
-    if png[chunk + 4..].starts_with("IDAT") { zlib.extend(png[chunk + 8..chunk + 8 + size]) }
-    chunk += 12 + size
-  }
-
+  zlib = chunks(png).filter(chunk => chunk.name == "IDAT").flat_map(chunk => chunk.body)
   (width, height) = (Size(png.load_be32(16)), Size(png.load_be32(20)))
   (rows, stride) = (inflated(zlib), 4 * width)
   var bytes = List<u8>()
