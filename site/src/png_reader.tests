@@ -134,9 +134,7 @@ pub fn millimeters(png: [u8]) -> (F64, F64)? {
   if names[0] != "IHDR" or (try names.find("IDAT")) < (try names.find("pHYs")) { return none }
   if scale.body[8..] != [1] { return none }
 
-  sides = [0, 4].map(
-    at => 1000.0 * F64(all[0].body.load_be32(at)) / F64(scale.body.load_be32(at))
-  )
+  sides = [0, 4].map(at => 1000.0 * F64(all[0].body.load_be32(at)) / F64(scale.body.load_be32(at)))
   (sides[0], sides[1])
 }
 

@@ -1,6 +1,8 @@
 // Shows an image on a canvas, pixel for pixel.
 import browser
+import ../landscape/landscape { pixels_per_mm }
 import ../pictures { Image }
+import ../png_scale
 
 pub view Canvas(image: Image, label: Str) {
   var surface: HTMLCanvasElement? = none
@@ -21,12 +23,14 @@ fn put(image: Image, surface: HTMLCanvasElement) {
   pen.put_image_data(image_data(image), 0, 0)
 }
 
+// Saves a picture of a finished landscape, which prints at the block's size.
 pub fn download(image: Image, name: Str) {
   surface = OffscreenCanvas(image.width, image.height)
   pen = surface.get_context("2d") else panic("a new canvas has a 2D context")
   pen.put_image_data(image_data(image), 0, 0)
-  png = await surface.convert_to_blob(type: "image/png")
-  Files.download(File([png], name, type: "image/png"))
+  blob = await surface.convert_to_blob(type: "image/png")
+  png = png_scale.with_scale((await blob.array_buffer()).list(), pixels_per_mm)
+  Files.download(File([Uint8Array(png)], name, type: "image/png"))
 }
 
 fn image_data(image: Image) -> ImageData {
