@@ -1,7 +1,7 @@
-import test_tabs { css }
+import test_tabs { BrowserTab, css }
 import ../landscape/landscape
 import ../landscape/scene { Scene }
-import ../visits { color_at, let_it_grow, open_studio }
+import ../visits { color_at, let_it_grow, link_a, open_studio }
 
 with test_tabs
 
@@ -52,6 +52,40 @@ test "a stage's instructions name the right inks, and its shares match a count o
     "Cut away all that's striped, about {before - after}% of the block. Those places will stay Apricot.",
     "Roll Madder over the {after}% that's still raised.",
   ]
+}
+
+// What a stage says to cut and to roll, which its sheet has to say too.
+fn cut_and_roll(tab: BrowserTab, stage: Int) -> List<Text> {
+  tab.click(css(".strip button:nth-child({stage})"))
+  on_screen = tab.texts(css(".instructions li"))
+  tab.click("Print all five guides")
+  expect tab.texts(css("[data-stage='{stage}'] .instructions li")) == on_screen
+  tab.click("Close")
+  on_screen[..2]
+}
+
+test "a stage with four small cuts says less than 1%, and to roll more than 99%" {
+  set_time_limit(120s)
+  tab = open_studio("/?print={link_a}")
+  expect cut_and_roll(tab, 1) == [
+    "Cut away all that's striped, less than 1% of the block. Those places will stay bare paper.",
+    "Roll Naples yellow over the more than 99% that's still raised.",
+  ]
+
+  expect cut_and_roll(tab, 2)[0].contains("striped, about 53% of the block.")
+}
+
+test "a stage with nothing to cut says so, and a third of 1% isn't called about 1%" {
+  set_time_limit(120s)
+  tab = open_studio(
+    "/?print=689837-881912-422132-931842_100-0-0-0-0-100-100-0-0-100-0-100-0-0-0_wind_widest_f4d58d-eba05f-c4574a-6b3a5b-1f2440_cream"
+  )
+  expect cut_and_roll(tab, 1) == [
+    "There's nothing to cut at this stage.",
+    "Roll Naples yellow over the 100% that's still raised.",
+  ]
+
+  expect cut_and_roll(tab, 5)[0].contains("striped, less than 1% of the block.")
 }
 
 test "a sliver has joined its neighbor in the preview, the guide and the sheets" {
