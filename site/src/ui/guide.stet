@@ -3,6 +3,7 @@ import ../ink_notes
 import ../pictures
 import ../rules/inks { ink_count }
 import ../rules/plan { Plan }
+import ../rules/shares
 import ../rules/stages { Stage, Surface }
 import ../studio
 import ./canvas { Canvas }
@@ -29,18 +30,31 @@ pub view Legend() {
 }
 
 pub view Instructions(plan: Plan, stage: Stage) {
-  live raised = stages.raised_percent(plan, stage)
-  live cut = stages.raised_percent(plan, stage - 1) - @raised
+  live raised = match shares.to_roll(plan, stage) {
+    :over_99_percent => "more than 99%"
+    :rounded(percent) => "{percent}%"
+  }
+
+  live cut: Text? = match shares.to_cut(plan, stage) {
+    :nothing => none
+    :under_one_percent => "less than 1%"
+    :about(percent) => "about {percent}%"
+  }
+
   live kept_color = if stage == 1 { "bare paper" } else { ink_notes.name(studio.colors[stage - 1]) }
 
   <ol class="instructions">
     <li>
-      <b>"Cut "</b>
-      "away all that's striped, about {@cut}% of the block. Those places will stay {@kept_color}."
+      if @cut is some(cut) {
+        <b>"Cut "</b>
+        "away all that's striped, {cut} of the block. Those places will stay {@kept_color}."
+      } else {
+        "There's " <b>"nothing to cut"</b> " at this stage."
+      }
     </li>
     <li>
       <b>"Roll "</b>
-      "{ink_notes.name(studio.colors[stage])} over the {@raised}% that's still raised."
+      "{ink_notes.name(studio.colors[stage])} over the {@raised} that's still raised."
     </li>
     <li>
       <b>"Print "</b>

@@ -1,0 +1,40 @@
+// The shares of the block that a stage's instructions give.
+import ./plan { Plan }
+import ./stages { Stage, guide, raised_percent }
+
+pub type CutShare = nothing | under_one_percent | about(percent: Int)
+
+pub fn to_cut(plan: Plan, stage: Stage) -> CutShare {
+  require plan.tones.size > 0
+
+  spec whole = plan.tones.size
+  spec cut = plan.tones.count(tone => tone == stage - 1)
+  claim (result == :nothing) == (cut == 0)
+  claim (result == :under_one_percent) == (0 < 100 * cut < whole)
+  claim if result is :about(percent) {
+    percent >= 1 and (percent - 1) * whole < 100 * cut < (percent + 1) * whole
+  }
+
+  // She's never told to skip a guide that has a cut on it.
+  claim if result == :nothing or result == :about(0) {
+    guide(plan, stage).all(surface => surface != :cut_now)
+  }
+
+  :about(raised_percent(plan, stage - 1) - raised_percent(plan, stage))
+}
+
+pub type RollShare = over_99_percent | rounded(percent: Int)
+
+pub fn to_roll(plan: Plan, stage: Stage) -> RollShare {
+  require plan.tones.size > 0
+
+  spec whole = plan.tones.size
+  spec raised = plan.tones.count(tone => tone >= stage)
+  claim if result == :rounded(100) { raised == whole }
+  claim (result == :over_99_percent) == (199 * whole <= 200 * raised < 200 * whole)
+  claim if result is :rounded(percent) {
+    (2 * percent - 1) * whole <= 200 * raised < (2 * percent + 1) * whole
+  }
+
+  :rounded(raised_percent(plan, stage))
+}
