@@ -20,6 +20,11 @@ pub fn to_cut(plan: Plan, stage: Stage) -> CutShare {
     guide(plan, stage).all(surface => surface != :cut_now)
   }
 
+  pixels = plan.tones.count(tone => tone == stage - 1)
+  if pixels == 0 { return :nothing }
+  if 100 * pixels < plan.tones.size { return :under_one_percent }
+
+  // As a difference, this agrees with what this stage and the one before say is raised.
   :about(raised_percent(plan, stage - 1) - raised_percent(plan, stage))
 }
 
@@ -36,5 +41,7 @@ pub fn to_roll(plan: Plan, stage: Stage) -> RollShare {
     (2 * percent - 1) * whole <= 200 * raised < (2 * percent + 1) * whole
   }
 
-  :rounded(raised_percent(plan, stage))
+  percent = raised_percent(plan, stage)
+  is_whole = plan.tones.all(tone => tone >= stage)
+  if percent == 100 and not is_whole { :over_99_percent } else { :rounded(percent) }
 }
