@@ -23,6 +23,19 @@ test "a dark ink in the first pot is printed last, and the others move up" {
   expect before.all(color => old_colors.has(color)) and tab.value("Pot 1") == "#000000"
 }
 
+test "two mixed grays have different names, and white is called White" {
+  set_time_limit(120s)
+  tab = open_studio(
+    "/?print=3-1-1-2_66-80-40-45-50-60-70-55-65-50-70-30-60-0-55_rings_fine_ffffff-bbbbbb-999999-4a4e57-16181f_buff"
+  )
+  tab.click("Ink")
+  expect tab.texts(css(".order li > span:not(.swatch)"))
+    == ["White", "Ash gray mix #bbbbbb", "Ash gray mix #999999", "Slate", "Lamp black"]
+  tab.click("Stage 3: Ash gray mix #999999")
+  expect tab.has_text(css(".instructions"), "Those places will stay Ash gray mix #bbbbbb.")
+  expect tab.has_text(css(".instructions"), "Roll Ash gray mix #999999 over")
+}
+
 test "a set fills every pot, and Undo brings back an ink that it replaced" {
   tab = open_studio()
   tab.click("Ink")
