@@ -1,3 +1,4 @@
+import colors
 import ./shelf { InkSet, Paper }
 
 test "an ink from the shelf has its own name, and any other is named for the nearest" {
@@ -9,4 +10,17 @@ test "no set on the shelf draws a warning on white or cream paper" (set: InkSet)
   for paper in [Paper.white, :cream] {
     expect warnings(InkOrder(set.pots()), Rgb(paper.code)).is_empty()
   }
+}
+
+test "an ink never has the name of another, however little they differ" (ink: Rgb, level: u8) {
+  shelved = Pigment.all.map(pigment => Rgb(pigment.code))
+  near = [Rgb { ..ink, red: level }, Rgb { ..ink, green: level }, Rgb { ..ink, blue: level }]
+  for other in shelved + near { expect (name(other) == name(ink)) == (other == ink) }
+}
+
+test "a name that isn't on the shelf ends with the code to mix that ink again" (ink: Rgb) {
+  expect Pigment.all.any(pigment => Rgb(pigment.code) == ink and pigment.label == name(ink))
+    or name(ink).cut_last(' ').1 is some(code)
+      and code.size == 7
+      and colors.parse(code) == ink.color()
 }
