@@ -16,7 +16,7 @@ pub data Design {
 pub fn Design.code(self) -> Text {
   seeds = "{@scene.sky.seed}-{@scene.hills.seed}-{@scene.water.seed}-{@scene.woods.seed}"
   settings = Dial.all.map(dial => "{dials.setting(@scene, dial)}").join("-")
-  pots = @pots.map(ink => "{ink.red.hex(2)}{ink.green.hex(2)}{ink.blue.hex(2)}").join("-")
+  pots = @pots.map(ink => ink.hex()).join("-")
   "{seeds}_{settings}_{@scene.sky.cut.name}_{@tool.name}_{pots}_{@paper.name}"
 }
 

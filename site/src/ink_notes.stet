@@ -8,7 +8,7 @@ const least_contrast = 4
 pub fn name(ink: Rgb) -> Text {
   nearest = Pigment.all.min_by(pigment => distance(ink, Rgb(pigment.code)))
     else panic("the shelf isn't empty")
-  if Rgb(nearest.code) == ink { nearest.label } else { "{nearest.label} mix" }
+  if Rgb(nearest.code) == ink { nearest.label } else { "{nearest.label} mix #{ink.hex()}" }
 }
 
 fn distance(a: Rgb, b: Rgb) -> Int {

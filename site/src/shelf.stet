@@ -28,6 +28,7 @@ pub table Pigment | label: Str      | code: u32 {
   ash             | "Ash gray"      | 0xa5a59f
   vermilion       | "Vermilion"     | 0xd9452b
   slate           | "Slate"         | 0x4a4e57
+  white           | "White"         | 0xffffff
 }
 
 pub type InkSet = sundown | glacier | fern | twilight | canyon | ember

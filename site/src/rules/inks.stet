@@ -12,6 +12,9 @@ pub fn Rgb.new(code: u32) -> Rgb {
 
 pub fn Rgb.color(self) -> colors.Color { colors.rgb(@red, @green, @blue) }
 
+// Six digits, as in f4d58d.
+pub fn Rgb.hex(self) -> Text { "{@red.hex(2)}{@green.hex(2)}{@blue.hex(2)}" }
+
 // The light that each level of an sRGB channel gives off, in millionths.
 const light_at_level: List<u32> = List.filled_by(256, level => {
   u32((colors.srgb_to_linear(F64(level) / 255.0) * 1e6).round().to_int_clamped(0, 1_000_000))

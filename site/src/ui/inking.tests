@@ -13,7 +13,7 @@ test "a dark ink in the first pot is printed last, and the others move up" {
     "2 Madder lightness 51",
     "3 Mulberry lightness 32",
     "4 Indigo lightness 15",
-    "5 Lamp black mix lightness 0",
+    "5 Lamp black mix #000000 lightness 0",
   ]
 
   old_colors = ["faf3e0", "f4d58d", "eba05f", "c4574a", "6b3a5b", "1f2440"]

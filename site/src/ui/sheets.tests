@@ -100,7 +100,7 @@ test "the cover lists the chosen tool, and the inks in printing order" {
   let_it_grow()
   expect tab.has_text(css(".leaf"), "a 2 mm gouge")
   expect tab.texts(css(".leaf .ink"))
-    == ["1. Apricot", "2. Madder", "3. Mulberry", "4. Indigo", "5. Lamp black mix"]
+    == ["1. Apricot", "2. Madder", "3. Mulberry", "4. Indigo", "5. Lamp black mix #000000"]
 }
 
 test "the cover's link is to the design that's printed, even if that has changed since it was opened" {
