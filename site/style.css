@@ -17,7 +17,7 @@ h2, h3 { font-family: var(--font-heading); }
 
 /* The picture is as large as it can be while it and the stages below it fit the window. */
 .page {
-  --picture-width: max(36rem, (100dvh - 10.25rem) * 1.1);
+  --picture-width: max(36rem, (100dvh - 11rem) * 1.1);
   --controls-width: 23.5rem;
   max-width: calc(var(--picture-width) + var(--controls-width) + 4.5rem);
   margin-inline: auto;

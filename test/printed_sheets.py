@@ -17,6 +17,12 @@ LINK = (
 FINGERPRINT = "f156210fb5fb7634"
 TONES = [bytes.fromhex(code) for code in "f2e3c0 eee3a0 b5c47c 5d9b7c 286260 122c2e".split()]
 
+# This is as long as a link can be, and its inks have the longest names.
+WORDIEST_LINK = (
+    "999999-999999-999999-999999_" + "-".join(["100"] * 15) + "_still_medium"
+    "_f4d588-f4d08d-f4d080-224a88-204080_cream"
+)
+
 WIDTH, HEIGHT = 1200, 900
 SYMBOLS = {"c9c2b4": "#", "c42b1c": "x", "e8664f": "x", "ffffff": "."}
 PAPER_INCHES = {"A4": (8.27, 11.69), "Letter": (8.5, 11)}
@@ -54,13 +60,15 @@ def symbols(rgb):
     return "".join(SYMBOLS.get(rgb[at:at + 3].hex(), "?") for at in range(0, len(rgb), 3))
 
 
-def check(on_screen, pages):
+def check_sizes(pages):
     assert [len(pictures) for pictures in pages] == [1, 2, 2, 2, 2, 2], "it isn't six whole sheets"
     for (_, matrix), *_ in pages:
         # A negative number here would be a picture that has been flipped.
         is_true_size = all(abs(got - mm) < 0.2 for got, mm in zip(matrix, (200, 0, 0, 150)))
         assert is_true_size, f"a picture is printed as {matrix} mm"
 
+
+def check_pixels(on_screen, pages):
     on_paper = [pictures[0][0] for pictures in pages[1:]]
     guides = [symbols(rgb) for rgb in on_paper]
     fingerprint = hashlib.sha256("".join(guides).encode()).hexdigest()[:16]
@@ -110,7 +118,14 @@ def main():
         assert printed(tab) == {"A4": [[]], "Letter": [[]]}, "a draft prints more than a line"
     for name, pages in sheets.items():
         print(f"Checking the sheets on {name}", flush=True)
-        check(on_screen, pages)
+        check_sizes(pages)
+        check_pixels(on_screen, pages)
+
+    with open_site(f"/?print={WORDIEST_LINK}") as tab:
+        tab.click(".strip button")
+        for name, pages in printed(tab).items():
+            print(f"Checking the longest names on {name}", flush=True)
+            check_sizes(pages)
 
 
 main()

@@ -26,6 +26,28 @@ test "the picture, its stages and all the dials fit a laptop's window" {
   }
 }
 
+test "the longest names of inks are shown whole, on a phone and in a laptop's window" {
+  set_time_limit(120s)
+  tab = open_studio(
+    "/?print=3-1-1-2_66-80-40-45-50-60-70-55-65-50-70-30-60-0-55_rings_fine_f4d588-f4d08d-dd4400-224a88-204080_cream"
+  )
+
+  strip = tab.bounding_box(css(".strip"))
+  expect strip.y + strip.height <= 800.0
+  tab.resize(320, 568)
+  for screen in [
+    "Watch it print",
+    "Ink",
+    "Stage 2: Naples yellow mix #f4d08d",
+    "Print all five guides",
+  ] {
+    tab.click(screen)
+    expect not tab.overflows_horizontally(
+      css("html, figcaption, .strip span, .order li, .group > header, .instructions, dialog, .leaf")
+    )
+  }
+}
+
 test "the page survives someone who presses things at random" {
   set_time_limit(240s)
   tab = open_studio()

@@ -3,9 +3,12 @@
 .takeaways { grid-template-columns: 1fr 1fr; }
 .takeaways .primary { grid-column: 1 / -1; }
 
-.strip { display: grid; grid-template-columns: repeat(5, minmax(0, 1fr)); gap: 2%; }
+.strip { display: grid; grid-template-columns: repeat(5, minmax(0, 1fr)); align-items: start; gap: 2%; }
 .strip button { display: block; padding: 0; border-radius: 0; font-size: 0.8rem; text-align: start; }
-.strip span { display: block; overflow: hidden; padding-top: 0.3rem; text-overflow: ellipsis; white-space: nowrap; }
+.strip span { display: block; padding-top: 0.3rem; line-height: 1.15; white-space: normal; }
 .strip :global(canvas) { box-shadow: 0 1px 3px #0004; outline-offset: 2px; }
 .strip button:hover :global(canvas) { outline: 2px solid var(--muted-foreground); }
 .strip button[aria-pressed="true"] :global(canvas) { outline: 2px solid var(--primary); }
+
+/* A color code has to fit a fifth of a phone's width. */
+@media (max-width: 34rem) { .strip button { font-size: 0.7rem; } }
