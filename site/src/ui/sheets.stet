@@ -80,9 +80,11 @@ view Cover(plan: Plan) {
       <p>
         "Tape down one corner for the block and another for the paper, so that every ink lands in the same place."
       </p>
+      <p>"Where a corner or a point is too narrow for the gouge, round it off."</p>
     </div>
     <div class="foot">
-      "This is the finished print, so don't carve from it. To open it again:"
+      "This is the finished print, so don't carve from it. To open it again, type this link, and then "
+      "compare the picture with this one:"
       <small>{keeping.link_to(studio.current)}</small>
     </div>
   </article>

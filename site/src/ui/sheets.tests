@@ -103,6 +103,16 @@ test "the cover lists the chosen tool, and the inks in printing order" {
     == ["1. Apricot", "2. Madder", "3. Mulberry", "4. Indigo", "5. Lamp black mix #000000"]
 }
 
+test "the cover says to round off narrow points, and to check a link that has been typed" {
+  set_time_limit(120s)
+  tab = open_studio()
+  tab.click("Carve")
+  tab.click("Print all five guides")
+  cover = tab.texts(css(".leaf"))[0]
+  expect cover.contains("Where a corner or a point is too narrow for the gouge, round it off.")
+  expect cover.contains("type this link, and then compare the picture with this one")
+}
+
 test "the cover's link is to the design that's printed, even if that has changed since it was opened" {
   set_time_limit(120s)
   printed = old_links.code(:wind)
