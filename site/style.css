@@ -79,6 +79,9 @@ h2, h3 { font-family: var(--font-heading); }
 /* A color that's set in the markup is an ink, a paper or a legend's, so high contrast must keep it. */
 [style*="background-color"] { forced-color-adjust: none; }
 
+/* When storage is full, Stet's own notice takes the foot of the window. */
+.toasts:has([data-kind="error"]) { --toasts-inset: auto 1rem 5.5rem auto; }
+
 .swatch {
   display: inline-block;
   flex: none;

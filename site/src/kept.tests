@@ -280,6 +280,12 @@ test "if a design that's being replaced can't be kept, she's told, and is offere
   tab.set_storage_full(true)
   tab.type("Bank", "0")
   expect tab.has_text(css(".toast"), "Your earlier design wasn't kept")
+
+  // The change couldn't be saved either, and the notice of that mustn't hide the warning.
+  tab.resize(360, 740)
+  wait(1s)
+  notice = tab.bounding_box(css("button", text: "Dismiss"))
+  expect not tab.bounding_box(css(".toast")).overlaps(notice)
   tab.click("Copy its link")
   let_it_grow()
   expect tab.copied() is some(link) and link.ends_with("/?print={with_bank(20)}")
