@@ -6,7 +6,7 @@ A web page that grows a landscape and plans it as a reduction print. You print a
 2. **Ink.** Take a set of five inks, or mix your own in any order.
 3. **Carve.** Each stage has a mirrored guide. Print all five at the real size of a 20 × 15 cm block, or save them as pictures.
 
-Under the picture, Sketch shows the gradients before they become gouge marks, Slivers shows what was too thin to keep, and Watch it print rolls the inks on.
+Under the picture, Sketch shows the gradients before they become gouge marks, Slivers shows what was too thin to keep, and Watch it print rolls the inks on. **Kept prints,** at the top, has the designs that you may want again.
 
 It's written in Stet, whose pages are experimental. It has been tried only in Chromium, and nobody has yet carved a block from it.
 
@@ -14,15 +14,6 @@ It's written in Stet, whose pages are experimental. It has been tried only in Ch
     stet prove            # proves the claims
     stet test --scripts   # needs Node 22.15 or later, Chromium, and Python 3.10 or later
     stet release          # writes the site to site/dist
-
-## Questions for the owner
-
-1. **Should narrow points go too?** Some parts that are thinner than the tool stay, along with the corners (see "What counts as a sliver"). With a 3 mm gouge, that can be a spike 1.2 mm wide and 3 mm long, or a hair 0.2 mm wide and 0.7 mm long. A stricter rule would change the guides, so it would need a new kind of link.
-2. **Should the browser keep more than one design?** If you change something in a friend's link, or in a second tab, that replaces your saved design. Undo brings yours back until that tab is reloaded or closed. After that it's lost, unless it's open in another tab or you kept its link. The alternative is a list of recent designs, or an Undo that outlasts a visit.
-3. **Should a link have check digits?** The cover's link is typed by hand, and a wrong digit can give a slightly different landscape with no warning.
-4. **Should every guide on paper be at the block's size?** Only "Print all five guides" is. The browser's own Print gives the guide at about three quarters size, and a saved PNG doesn't say how large to print it.
-5. **Should two inks ever share a name?** An ink of your own is named for the nearest on the shelf, so two grays can both be "Ash gray mix". Only their swatches and stage numbers tell them apart.
-6. **Should the page warn of a stage with nothing to cut?** With several dials at their ends, a landscape can have no bare paper, or an ink that's wholly covered. Its guide just says to cut about 0%.
 
 ## The rules
 
@@ -39,12 +30,32 @@ It's written in Stet, whose pages are experimental. It has been tried only in Ch
 
 The first three are also proved of every finished landscape, at the width of the tool that it was grown for. They rest on the meaning of "sliver" that's given below, and in rules/wideness.stet and rules/sliver_rule.stet. The order in which slivers are joined is only tested, against a slow, plain model on small random pictures, with each real tool. That model also looks for leftover slivers and lost wide shapes in six full-size landscapes.
 
+**A stage never hides a cut by rounding.** It says "less than 1%" if there's something to cut but it's under 1% of the block, and that there's nothing to cut if there's nothing. It says to roll over "more than 99%" in place of a 100% that isn't exact. For any picture, it's proved that each of those is chosen in just those cases, that any other share is within a percentage point of the truth, and that a guide with nothing to cut shows no cut. Putting the choice into words is only tested. Other figures are just rounded, so an ink that covers under half of 1% is rolled over "0%".
+
+**A kept print opens with the same guides and inks until you remove it,** whatever you do in any tab. The list outlasts the visit, and all tabs share it. A design goes on it only:
+
+- when you save one of its guides, or print its sheets by either route;
+- when it's the saved design, and a change replaces it in a tab that was showing a different one.
+
+The latest is first, and one that's kept again moves to the front. Each has a small picture and the day when it was last kept. Opening one is a change, which Undo takes back, and removing one asks first. If the browser can't store the list, the page says that the design wasn't kept, and offers its link. It's proved that keeping or removing a print writes to that print's key alone, that keeping never deletes, and that the list is sorted by turn, with a new turn later than all the others. When a design is kept, and that removing asks, are only tested.
+
+**Every guide on paper at 100% is 20 × 15 cm, mirrored, and of the finished design on show.** From any step, the browser's own Print gives the same six sheets as "Print all five guides". While the landscape is a draft or still growing, it gives only a line that says to wait, and keeps nothing. A saved guide or print is a PNG of 1200 × 900, which records six pixels to the millimeter. This is only tested.
+
+**Different inks have different names.** An ink from the shelf, which includes White, has its own. Any other is named for the nearest and ends with its color code, as in "Ash gray mix #bbbbbb". This is only tested, on generated inks.
+
+### Limits
+
+- **Corners, short necks and narrow points stay.** With a 3 mm gouge, that can be a spike 1.2 mm wide and 3 mm long, or a hair 0.2 mm wide and 0.7 mm long. The cover says to round off any corner or point that's too narrow for the gouge.
+- **Links have no check digits,** so a mistyped digit can give a slightly different landscape with no warning. The cover says to compare the picture with its own after typing the link.
+- **Kept prints are in one browser,** and go if its data for the site is cleared. Chromium has room for about 28,000. A browser doesn't say whether printing was canceled, so the design is kept as soon as printing begins.
+
 ### Where the proofs stop
 
 They don't rule out a panic, and they say nothing of the landscape's shapes, the gouge marks, links, or the page itself: which design it grows, and which image it puts on a canvas, a sheet or a file. Those are only tested, and the page only in Chromium.
 
-- **An old link gives the same guides.** Six links, with every tool and every sky, have a fingerprint of every pixel of their five guides. The PNGs that the page saves from those links have to match it too. Three hundred more have a fingerprint of their tones at one pixel to the millimeter, before slivers are removed. A change that altered none of these would go unnoticed.
-- **The sheets.** For one link, test/printed_sheets.py prints the built site to a PDF on A4 and on Letter. It checks that each guide is 20 × 15 cm and isn't flipped, that every pixel matches the fingerprint and the canvas on the screen, and that following the guides gives the picture on the cover.
+- **An old link gives the same guides.** Six links, with every tool and every sky, have a fingerprint of every pixel of their five guides. The PNGs that the page saves from those links have to match it too, and to record a size of 200 × 150 mm. Three hundred more have a fingerprint of their tones at one pixel to the millimeter, before slivers are removed. A change that altered none of these would go unnoticed.
+- **The sheets.** For one link, test/printed_sheets.py prints the built site to a PDF on A4 and on Letter. It checks that each guide is 20 × 15 cm and isn't flipped, that every pixel matches the fingerprint and the canvas on the screen, and that following the guides gives the picture on the cover. Every step and dialog has to print the same pictures, and a draft none. A second link, with the longest names of inks, has to fit six sheets.
+- **Kept prints.** Two tabs are checked against a model of the rules, through shuffled changes, links, reloads, saving, printing, opening and removing.
 - **The rest.** Page tests read back the figures, and some points of the preview and the thumbnails. They also check that each of several tabs keeps its own design, and that nothing lies over a guide. test/high_contrast.py checks the colors of the inks and the legend in high contrast.
 
 ## What the brief left open
@@ -53,14 +64,15 @@ They don't rule out a panic, and they say nothing of the landscape's shapes, the
 - **Ties.** A patch keeps its own tone if that ties for the longest border, and otherwise takes the darker. Slivers are joined in reading order. Inks that are equally light keep the order of their pots, and draw a warning.
 - **Tones.** There are six: bare paper and five opaque inks. So the first stage cuts too. Changing the inks never changes the carving.
 - **The tool** also sets how far apart the gouge marks are. There are six pixels to the millimeter, except for the coarse drafts that show while a dial is held, which can't be saved.
-- **Keeping a design.** The browser keeps the one that was changed last, and a new tab opens with it. A tab never follows another's changes, even when it's reloaded, though Undo then opens the newer design. A link holds a whole design, and the cover sheet has it too. Opening a link leaves your saved design alone until you change something.
+- **Keeping a design.** The saved design is the one that was changed last, and a new tab opens with it. A tab never follows another's changes, even when it's reloaded, though Undo then opens the newer design. A link holds a whole design, and the cover sheet has it too. Opening a link leaves your saved design alone until you change something, and then it goes to Kept prints.
 
 ## The code
 
 In site/src:
 
-- rules/ has the three rules and their claims, with the lemmas in rules/proofs/.
+- rules/ has the rules for stages, inks, slivers and shares, and their claims, with the lemmas in rules/proofs/.
 - landscape/ paints the layers and cuts their gradients. It runs as Wasm, in a worker. A link holds only the dials and seeds, so a change here can alter the pictures that old links show. If old_links.tests fails, keep its fingerprints, and give the new pictures a new kind of link.
-- studio.stet has the design and its history, tour.stet has what's on show, and ui/ has the views.
+- studio.stet has the design and its history, keeping.stet the saved design and links, and kept.stet the kept prints. tour.stet has what's on show, and ui/ has the views.
+- Nothing goes on paper but `Printout`, in ui/sheets.stet.
 
-It uses Stet's look, icons, tabs, dialog, toasts, tooltips, shortcuts, undo and zoomable. The dials are its own, since Stet has no knob, and each has a plain slider behind it. The strip of stages is buttons and not tabs, because none is selected while you compose. The inks aren't in a sortable list, because their order isn't yours to choose.
+It uses Stet's look, icons, tabs, dialog, toasts, tooltips, shortcuts, undo and zoomable. The dials are its own, since Stet has no knob, and each has a plain slider behind it. The strip of stages is buttons and not tabs, because none is selected while you compose. The inks aren't in a sortable list, because their order isn't yours to choose. The kept prints are a plain list and not a data table, since they have one order and no columns to sort or filter.
