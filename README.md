@@ -2,9 +2,9 @@
 
 A web page that grows a landscape and plans it as a reduction print. You print a pale ink, cut away part of the block, and print a darker ink on top, five times over.
 
-1. **Compose.** Drag the dials for the sky, hills, water and trees, or use the arrow keys. Regrow gives new shapes from the same dials. Say how wide your smallest gouge is.
+1. **Compose.** Give the size of your block. Drag the dials for the sky, hills, water and trees, or use the arrow keys. Regrow gives new shapes from the same dials. Say how wide your smallest gouge is.
 2. **Ink.** Take a set of five inks, or mix your own in any order.
-3. **Carve.** Each stage has a mirrored guide. Print all five at the real size of a 20 × 15 cm block, or save them as pictures.
+3. **Carve.** Each stage has a mirrored guide. Print all five at your block's real size, or save them as pictures.
 
 Under the picture, Sketch shows the gradients before they become gouge marks, Slivers shows what was too thin to keep, and Watch it print rolls the inks on. **Kept prints,** at the top, has the designs that you may want again.
 
@@ -30,7 +30,11 @@ It's written in Stet, whose pages are experimental. It has been tried only in Ch
 
 The first three are also proved of every finished landscape, at the width of the tool that it was grown for. They rest on the meaning of "sliver" that's given below, and in rules/wideness.stet and rules/sliver_rule.stet. The order in which slivers are joined is only tested, against a slow, plain model on small random pictures, with each real tool. That model also looks for leftover slivers and lost wide shapes in six full-size landscapes.
 
-**A stage never hides a cut by rounding.** It says "less than 1%" if there's something to cut but it's under 1% of the block, and that there's nothing to cut if there's nothing. It says to roll over "more than 99%" in place of a 100% that isn't exact. For any picture, it's proved that each of those is chosen in just those cases, that any other share is within a percentage point of the truth, and that a guide with nothing to cut shows no cut. Putting the choice into words is only tested. Other figures are just rounded, so an ink that covers under half of 1% is rolled over "0%".
+**A stage never hides a cut by rounding.** It says "less than 1%" if there's something to cut but it's under 1% of the block, and that there's nothing to cut if there's nothing. It says to roll over "more than 99%" in place of a 100% that isn't exact. For any picture, it's proved that each of those is chosen in just those cases, that any other share is within a percentage point of the truth, and that a guide with nothing to cut shows no cut. It never says to roll over "0%", but "less than 1%", or that there's nothing to print if nothing is raised. Putting the choice into words is only tested.
+
+**A block is from 75 to 320 whole millimeters each way.** Any other size is refused with the range, and the block stays. Each change is one step for Undo, and Regrow and Surprise me keep the block. The landscape is composed to fill it, without stretching. The gouge doesn't scale, so its marks and the rule for slivers are in real millimeters on every block.
+
+**The block is part of the design,** in links, the saved design and Kept prints, so one landscape on two blocks is two prints. A link that's cut short, or has a size out of range, gets a warning and never opens on another block. Links and designs that give no size are 200 × 150 mm, with the guides that they always had.
 
 **A kept print opens with the same guides and inks until you remove it,** whatever you do in any tab. The list outlasts the visit, and all tabs share it. A design goes on it only:
 
@@ -39,7 +43,9 @@ The first three are also proved of every finished landscape, at the width of the
 
 The latest is first, and one that's kept again moves to the front. Each has a small picture and the day when it was last kept. Opening one is a change, which Undo takes back, and removing one asks first. If the browser can't store the list, the page says that the design wasn't kept, and offers its link. It's proved that keeping or removing a print writes to that print's key alone, that keeping never deletes, and that the list is sorted by turn, with a new turn later than all the others. When a design is kept, and that removing asks, are only tested.
 
-**Every guide on paper at 100% is 20 × 15 cm, mirrored, and of the finished design on show.** From any step, the browser's own Print gives the same six sheets as "Print all five guides". While the landscape is a draft or still growing, it gives only a line that says to wait, and keeps nothing. A saved guide or print is a PNG of 1200 × 900, which records six pixels to the millimeter. This is only tested.
+**Every guide on paper at 100%, whole or joined at its marks, is the block's real size, mirrored, and of the finished design on show.** From any step, the browser's own Print gives the same sheets as "Print all five guides", and they fit both A4 and Letter. While the landscape is a draft or still growing, it gives only a line that says to wait, and keeps nothing. A saved guide or print is a PNG with six pixels to the millimeter, which it records. This is only tested.
+
+**A guide that's too large for its sheet comes in parts.** Up to 210 × 155 mm, either way round, there are six sheets. On any other block, each stage has a sheet with its instructions and a map, and then a sheet for each part. Parts are at most 250 × 170 mm, all the same way round, and as few as can cover the guide. They're alike at every stage, and numbered in reading order as they lie on the block. Neighbors overlap by 10 mm, and share two marks.
 
 **Different inks have different names.** An ink from the shelf, which includes White, has its own. Any other is named for the nearest and ends with its color code, as in "Ash gray mix #bbbbbb". This is only tested, on generated inks.
 
