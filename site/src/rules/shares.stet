@@ -28,20 +28,28 @@ pub fn to_cut(plan: Plan, stage: Stage) -> CutShare {
   :about(raised_percent(plan, stage - 1) - raised_percent(plan, stage))
 }
 
-pub type RollShare = over_99_percent | rounded(percent: Int)
+pub type RollShare = nothing | under_one_percent | over_99_percent | rounded(percent: Int)
 
 pub fn to_roll(plan: Plan, stage: Stage) -> RollShare {
   require plan.tones.size > 0
 
   spec whole = plan.tones.size
   spec raised = plan.tones.count(tone => tone >= stage)
+  claim (result == :nothing) == (raised == 0)
+  claim (result == :under_one_percent) == (0 < 200 * raised < whole)
   claim if result == :rounded(100) { raised == whole }
   claim (result == :over_99_percent) == (199 * whole <= 200 * raised < 200 * whole)
   claim if result is :rounded(percent) {
     (2 * percent - 1) * whole <= 200 * raised < (2 * percent + 1) * whole
   }
 
+  // She's never told to roll over 0%, or to skip a guide that has something raised on it.
+  claim result != :rounded(0)
+  claim if result == :nothing { guide(plan, stage).all(surface => surface != :raised) }
+
+  if plan.tones.all(tone => tone < stage) { return :nothing }
   percent = raised_percent(plan, stage)
+  if percent == 0 { return :under_one_percent }
   is_whole = plan.tones.all(tone => tone >= stage)
   if percent == 100 and not is_whole { :over_99_percent } else { :rounded(percent) }
 }

@@ -12,7 +12,7 @@ test "the words change at one pixel, at half of 1% and at 1%" {
     (:under_one_percent, :rounded(99)),
     (:under_one_percent, :rounded(99)),
     (:about(1), :rounded(99)),
-    (:about(100), :rounded(0)),
+    (:about(100), :nothing),
   ]
 }
 

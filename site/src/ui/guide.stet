@@ -29,12 +29,18 @@ pub view Legend() {
   </ul>
 }
 
-pub view Instructions(plan: Plan, stage: Stage) {
-  live raised = match shares.to_roll(plan, stage) {
+// This is none if there's nothing to print.
+fn share_to_roll(plan: Plan, stage: Stage) -> Text? {
+  match shares.to_roll(plan, stage) {
+    :nothing => none
+    :under_one_percent => "less than 1%"
     :over_99_percent => "more than 99%"
     :rounded(percent) => "{percent}%"
   }
+}
 
+pub view Instructions(plan: Plan, stage: Stage) {
+  live raised = share_to_roll(plan, stage)
   live cut: Text? = match shares.to_cut(plan, stage) {
     :nothing => none
     :under_one_percent => "less than 1%"
@@ -52,19 +58,23 @@ pub view Instructions(plan: Plan, stage: Stage) {
         "There's " <b>"nothing to cut"</b> " at this stage."
       }
     </li>
-    <li>
-      <b>"Roll "</b>
-      "{ink_notes.name(studio.colors[stage])} over the {@raised} that's still raised."
-    </li>
-    <li>
-      <b>"Print "</b>
-      if stage == 1 {
-        "every sheet that you'll want, and some spares. After the next cut, you can't make more."
-      } else if stage < ink_count {
-        "on every sheet, lined up just as before, and let them dry. Only then cut again."
-      } else {
-        "on every sheet, lined up just as before. Your edition is finished."
-      }
-    </li>
+    if @raised is some(raised) {
+      <li>
+        <b>"Roll "</b>
+        "{ink_notes.name(studio.colors[stage])} over the {raised} that's still raised."
+      </li>
+      <li>
+        <b>"Print "</b>
+        if stage == 1 {
+          "every sheet that you'll want, and some spares. After the next cut, you can't make more."
+        } else if stage < ink_count {
+          "on every sheet, lined up just as before, and let them dry. Only then cut again."
+        } else {
+          "on every sheet, lined up just as before. Your edition is finished."
+        }
+      </li>
+    } else {
+      <li>"There's " <b>"nothing to print"</b> " at this stage, since nothing is still raised."</li>
+    }
   </ol>
 }
