@@ -97,6 +97,14 @@ h2, h3 { font-family: var(--font-heading); }
   .bench { grid-template-columns: minmax(0, 1fr); gap: 0.75rem; }
 }
 
+/* A phone has room for the header's buttons in one row, but not for their words and icons both. */
+@media (max-width: 32rem) {
+  .masthead .row { flex-wrap: nowrap; gap: 0.25rem; width: 100%; }
+  .masthead .row button:not(.icon) { flex: auto; padding-inline: 0.2rem; font-size: min(0.9rem, 3.75vw); }
+  .masthead .row button:not(.icon) svg { display: none; }
+  .masthead .row .icon { flex: 0 1 auto; min-width: 1.5rem; }
+}
+
 /* On an upright phone the picture stays in view while the dials scroll under it. */
 @media screen and (max-width: 54rem) and (min-height: 40rem) and (orientation: portrait) {
   html { scroll-padding-top: calc(min(76vw, 29rem) + 2rem); }

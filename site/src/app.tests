@@ -15,6 +15,17 @@ test "each step leads to the next, and each fits a phone" {
   expect not tab.overflows_horizontally(css("dialog"))
 }
 
+test "on a phone, the header's buttons are in one row, with their words whole" {
+  tab = open_studio()
+  for width in [320, 360, 390, 430, 520] {
+    tab.resize(width, 800)
+    buttons = tab.bounding_boxes(css(".masthead button"))
+    expect buttons.size == 6
+    expect buttons.all(box => box.y == buttons[0].y and box.width >= 24.0)
+    expect not tab.overflows_horizontally(css("html, .masthead, .masthead button"))
+  }
+}
+
 test "the picture, its stages and all the dials fit a laptop's window" {
   tab = open_studio()
   for step in ["Compose", "Carve"] {
