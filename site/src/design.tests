@@ -6,16 +6,48 @@ test "the code for a design stays the same, so that old links keep working" {
 
 test "any design reads back from its code" (
   scene: Scene,
+  block: Block,
   tool: Tool,
   pots: [Rgb; 5],
   paper: Paper,
 ) {
-  chosen = Design { scene, tool, pots: pots.list(), paper }
+  chosen = Design { scene, block, tool, pots: pots.list(), paper }
   expect from_code(chosen.code()) == chosen
 }
 
 test "a code that's cut short is refused" {
   for size in 0..first_code.size { expect from_code(first_code.first_bytes(size)) is none }
+}
+
+test "a code with no size is for 200 by 150, and any other size comes first" {
+  expect from_code(first_code)?.block == Block { width: 200, height: 150 }
+  expect from_code("200x150_{first_code}")?.code() == first_code
+  expect Design { block: Block { width: 100, height: 300 } }.code() == "100x300_{first_code}"
+}
+
+test "a code for any block is refused if it's cut short" (block: Block, paper: Paper) {
+  code = Design { block, paper }.code()
+  for size in 0..code.size { expect from_code(code.first_bytes(size)) is none }
+}
+
+test "a code whose size is out of range or garbled is refused" {
+  size = each(
+    "100x321",
+    "321x100",
+    "74x100",
+    "100x74",
+    "100x",
+    "x300",
+    "100",
+    "",
+    "100x300x75",
+    "100.5x300",
+    "-100x300",
+    "100x{"9".repeat(30)}",
+    "100x300_100x300",
+  )
+
+  expect from_code("{size}_{first_code}") is none
 }
 
 test "a code with a part that's out of range, missing or extra is refused" {

@@ -1,5 +1,5 @@
-import ./landscape/gouge { Gouge }
 import ./landscape/landscape
+import ./rules/block { Block, extreme_blocks, first_block }
 
 test "a dial sets its own part of the scene and no other" (scene: Scene, dial: Dial, to: Percent) {
   var turned = scene
@@ -20,14 +20,17 @@ test "a dial stops at its steps, and at its ends" {
     == [0, 0, 25, 100, 100]
 }
 
-fn shades(scene: Scene) -> List<u8> { landscape.sketched(scene, Gouge { width: 1.0 }, 1).shades }
+fn shades(scene: Scene, block: Block = first_block) -> List<u8> {
+  landscape.sketched(scene, block, :fine, 1).shades
+}
 
-test "every dial changes the picture, and can be turned to either end" {
+test "every dial changes the picture on any shape of block, and can be turned to either end" {
+  block = (extreme_blocks.list() + [first_block])[each(0..5)]
   dial = Dial.all[each(0..Dial.all.size)]
   var low = Scene {}, high = Scene {}
   setting(edit low, dial) = 0
   setting(edit high, dial) = 100
-  expect shades(low) != shades(high)
+  expect shades(low, block: block) != shades(high, block: block)
 }
 
 test "regrowing any one layer changes the picture" {

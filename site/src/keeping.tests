@@ -1,5 +1,6 @@
 import random
 import test_tabs { BrowserTab, css }
+import ./old_links
 import ./visits { glance, let_it_grow, open_studio }
 
 with test_tabs
@@ -34,6 +35,13 @@ test "a link shows a friend the same print, and Undo gives her back her own" {
 test "a broken link says so" {
   tab = open_studio("/?print=3-1-1")
   expect tab.has_text(css(".toast"), "That link is incomplete")
+}
+
+test "a link whose block is out of range, or that's cut short, says so and isn't opened" {
+  code = "100x300_{old_links.code(:wind)}"
+  broken = each(code.replace("x300", "x321"), code.replace("_buff", ""), "100x300", "")
+  tab = open_studio("/?print={broken}")
+  expect tab.has_text(css(".toast"), "That link is incomplete") and tab.value("Bank") == "55"
 }
 
 test "play in a second tab doesn't change the guide that someone is carving from" {

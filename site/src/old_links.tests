@@ -4,17 +4,17 @@ import codec
 import sha256
 import test_tabs { BrowserTab }
 import ./design { Design }
-import ./landscape/gouge { Gouge }
 import ./landscape/landscape { Landscape }
 import ./pictures { Image }
 import ./png_reader
 import ./rules/stages { Stage, Surface }
 import ./visits { let_it_grow, open_studio }
 
-pub type OldLink = first | rays | wind | highest | lowest | bold
+pub type OldLink = first | rays | wind | highest | lowest | bold | narrow | flat
 
 // These have every tool and every sky, both kinds of tree, both banks, and both ends of every dial.
 // In `rays` and `wind` no two numbers are alike, so that no two can change places unnoticed.
+// The last two are for other blocks.
 pub table code(link: OldLink) -> Str {
   :first   => "3-1-1-2_66-80-40-45-50-60-70-55-65-50-70-30-60-0-55_rings_fine_f4d58d-eba05f-c4574a-6b3a5b-1f2440_cream"
   :rays    => "482113-90210-7-650001_31-72-60-83-100-77-94-41-58-86-97-45-69-52-36_rays_finest_16181f-cfe3df-4a84a8-8dbcc6-224a78_white"
@@ -22,6 +22,8 @@ pub table code(link: OldLink) -> Str {
   :highest => "999999-999999-999999-999999_100-100-100-100-100-100-100-100-100-100-100-100-100-100-100_still_broad_d9d6cc-a5a59f-d9452b-4a4e57-16181f_white"
   :lowest  => "0-0-0-0_0-0-0-0-0-0-0-0-0-0-0-0-0-0-0_rings_fine_000000-000000-000000-000000-000000_cream"
   :bold    => "12-345-6789-101113_44-91-20-70-25-66-35-62-81-27-53-40-74-18-48_still_widest_f7cdbf-e2949f-9670a6-4b4682-1f2440_cream"
+  :narrow  => "100x300_482113-90210-7-650001_31-72-60-83-100-77-94-41-58-86-97-45-69-52-36_rays_fine_f4d58d-eba05f-c4574a-6b3a5b-1f2440_cream"
+  :flat    => "251x97_5150-777777-31416-28_78-57-30-64-75-43-22-88-49-33-61-50-79-38-71_wind_medium_eee3a0-b5c47c-5d9b7c-286260-122c2e_buff"
 }
 
 pub fn OldLink.design(self) -> Design {
@@ -29,7 +31,7 @@ pub fn OldLink.design(self) -> Design {
 }
 
 pub fn OldLink.grown(self) -> Landscape {
-  landscape.grow(@design().scene, @design().tool, :finished)
+  landscape.grow(@design().scene, @design().block, @design().tool, :finished)
 }
 
 table symbol(surface: Surface) -> u8 {
@@ -56,6 +58,8 @@ pub table first_fingerprint(link: OldLink) -> Str {
   :highest => "1200x900 38685c18102041ec"
   :lowest  => "1200x900 884226ba00fa5b93"
   :bold    => "1200x900 04b19d6a182b4997"
+  :narrow  => "600x1800 a5d3c8efae02491d"
+  :flat    => "1506x582 fe93889da5ee3def"
 }
 
 test "an old link gives the guides that it always gave, pixel for pixel" {
@@ -82,7 +86,7 @@ test "three hundred more links give the tones that they always gave, at one pixe
   var hash = sha256.Sha256()
   for index in 0..300 {
     chosen = design.from_code(drawn_code(index)) else panic("an old link still opens")
-    picture = landscape.sketched(chosen.scene, Gouge { width: chosen.tool.millimeters() }, 1)
+    picture = landscape.sketched(chosen.scene, chosen.block, chosen.tool, 1)
     hash.add(picture.sorted_into_tones().tones.map(tone => u8(tone)))
   }
 
@@ -94,8 +98,9 @@ fn saved_by(tab: BrowserTab, button: Str, name: Str) -> Image {
   let_it_grow()
   file = tab.downloads().last() else panic("nothing was saved")
   if file.name != name { panic("the file has the wrong name") }
-  expect png_reader.millimeters(file.body) == (200.0, 150.0)
-  png_reader.decode(file.body)
+  image = png_reader.decode(file.body)
+  expect png_reader.millimeters(file.body) == (F64(image.width) / 6.0, F64(image.height) / 6.0)
+  image
 }
 
 // Each pixel as 0xRRGGBBAA.

@@ -1,12 +1,18 @@
 // The pattern of marks in which a gouge cuts a gradient.
 import ./curves { ease, mix, scatter, wander }
 
-// `width` is the tool's, in millimeters.
-pub data Gouge { width: F64 }
+// `width` is the tool's, in millimeters, and `scale` is the millimeters in a unit of the sketch.
+pub data Gouge { width: F64, scale: F64 }
+
+// This many widths of the tool and some millimeters more, in the sketch's units. The gouge doesn't
+// scale with the landscape, so this is the same real length on every block.
+pub fn Gouge.span(self, widths: F64, and_mm: F64 = 0.0) -> F64 {
+  (and_mm + widths * @width) / @scale
+}
 
 // The distance between rows of marks. It leaves room for a cut and a ridge that are each wider than
 // the tool.
-pub fn Gouge.pitch(self) -> F64 { 0.5 + 2.5 * @width }
+pub fn Gouge.pitch(self) -> F64 { @span(2.5, and_mm: 0.5) }
 
 // The grain at a point that's `along` the direction of cutting and `across` it. Grooves and ridges
 // alternate, and each rises and falls about once every `length` pitches. So as a shade lightens,

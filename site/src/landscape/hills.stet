@@ -6,22 +6,25 @@ import ./sketch { Paint, Sketch }
 import ./sky { Sun }
 
 // `nearness` is 0 for the farthest range and 1 for the nearest. `rise` is the most that its crest
-// can stand above the horizon, and `spacing` is about how far it is from a peak to a valley.
-type Range { seed: Int, nearness: F64, horizon: F64, rise: F64, spacing: F64, ruggedness: F64 }
+// can stand above its `base`, and `spacing` is about how far it is from a peak to a valley.
+type Range { seed: Int, nearness: F64, base: F64, rise: F64, spacing: F64, ruggedness: F64 }
 
 pub fn paint(edit picture: Sketch, hills: Hills, horizon: F64, light: Sun, tool: Gouge) {
+  // In a tall frame the ranges stand one above another, where higher peaks would be needles.
+  steepness = picture.frame.stature() / picture.frame.tallness
   for index in 0..hills.range_count() {
     nearness = F64(index) / F64(max(hills.range_count() - 1, 1))
+    top = horizon * mix(0.22, 0.85, share(hills.height)) * mix(1.0, 0.24, nearness.pow(0.75))
     range = Range {
       seed: hills.seed * 50 + index * 10,
       nearness,
-      horizon,
-      rise: horizon * mix(0.22, 0.85, share(hills.height)) * mix(1.0, 0.24, nearness.pow(0.75)),
-      spacing: mix(25.0, 48.0, nearness),
+      base: horizon - top * (1.0 - steepness),
+      rise: top * steepness,
+      spacing: mix(25.0, 48.0, nearness) * picture.frame.spread(),
       ruggedness: share(hills.ruggedness) * mix(1.0, 0.3, nearness),
     }
 
-    paint_range(edit picture, range, share(hills.mist), light, tool)
+    paint_range(edit picture, range, horizon, share(hills.mist), light, tool)
   }
 }
 
@@ -41,7 +44,7 @@ fn Range.outline(self, x: F64) -> F64 {
   knot = position.floor().to_int_clamped()
   straight = position - position.floor()
   progress = mix(ease(0.0, 1.0, straight), straight, ramp(0.1, 0.6, @ruggedness))
-  @horizon - @rise * mix(@turning_height(knot), @turning_height(knot + 1), progress)
+  @base - @rise * mix(@turning_height(knot), @turning_height(knot + 1), progress)
 }
 
 fn Range.crest(self, x: F64) -> F64 {
@@ -57,26 +60,36 @@ fn Range.faces(self, light: Sun, x: F64, y: F64, depth: F64) -> Bool {
   (position > nearest_peak) == (@position(light.x) > nearest_peak)
 }
 
-fn paint_range(edit picture: Sketch, range: Range, mist: F64, light: Sun, tool: Gouge) {
+fn paint_range(
+  edit picture: Sketch,
+  range: Range,
+  horizon: F64,
+  mist: F64,
+  light: Sun,
+  tool: Gouge,
+) {
   darkest = if range.nearness > 0.6 { 4.0 } else { 3.0 }
+
+  // A range that's lifted has a longer flank, for the mist and the snow to fade over.
+  lift = horizon - range.base
   for column in picture.columns() {
     (x, crest, outline) = (column.x, range.crest(column.x), range.outline(column.x))
-    line = (0.4 + 1.1 * tool.width) * (range.crest(x + 0.5) - range.crest(x - 0.5)).hypot(1.0)
+    line = tool.span(1.1, and_mm: 0.4) * (range.crest(x + 0.5) - range.crest(x - 0.5)).hypot(1.0)
 
     // One cut along the top parts this range from a farther one of the same tone.
     if picture.shade_at(x, crest - line) > darkest - 0.7 {
       picture.paint(column, crest - line, crest, _ => Paint { shade: darkest - 1.0 })
     }
 
-    picture.paint(column, crest, range.horizon, y => {
+    picture.paint(column, crest, horizon, y => {
       depth = y - crest
 
       // A solid line along the crest keeps the range apart from whatever is behind it.
       if depth < line { return Paint { shade: darkest } }
 
-      haze = 2.8 * mist * ramp(3.0, 12.0 + 0.4 * range.rise, depth)
+      haze = 2.8 * mist * ramp(3.0, 12.0 + 0.4 * range.rise + 0.7 * lift, depth)
       is_sunlit = range.nearness == 0.0 and range.faces(light, x, y, depth)
-      shade = if is_sunlit { mix(0.0, 2.0, ramp(4.0, 26.0, depth)) } else { darkest }
+      shade = if is_sunlit { mix(0.0, 2.0, ramp(4.0, 26.0 + 0.5 * lift, depth)) } else { darkest }
       Paint {
         shade: min(shade, max(darkest - haze, 1.0)),
         grain: tool.grain(range.seed, x, 0.85 * y - 0.6 * outline),

@@ -1,4 +1,5 @@
 // Grows a landscape from a scene, and works out how to carve it.
+import ../rules/block { Block }
 import ../rules/plan { Plan }
 import ../rules/sliver_rule { follows_by_joins, has_no_sliver }
 import ../rules/slivers
@@ -47,7 +48,11 @@ pub table Quality | coarseness: Int {
   finished        | 1
 }
 
-export fn grow(scene: Scene, tool: Tool, quality: Quality) -> Landscape {
+export fn grow(scene: Scene, block: Block, tool: Tool, quality: Quality) -> Landscape {
+  claim if quality == :finished {
+    result.plan.width == 6 * block.width and result.plan.height == 6 * block.height
+  }
+
   // What she carves from keeps the rule for slivers, at just the width of the tool that she chose.
   claim if quality == :finished {
     has_no_sliver(result.plan, tool.pixels)
@@ -55,7 +60,7 @@ export fn grow(scene: Scene, tool: Tool, quality: Quality) -> Landscape {
       and keeps_wide(result.rough, result.plan, tool.pixels)
   }
 
-  picture = sketched(scene, Gouge { width: tool.millimeters() }, pixels_per_mm / quality.coarseness)
+  picture = sketched(scene, block, tool, pixels_per_mm / quality.coarseness)
   rough = picture.sorted_into_tones()
   cleaned = slivers.without_slivers(rough, tool.pixels / quality.coarseness)
   Landscape { shades: picture.shades, rough, plan: cleaned }
@@ -63,10 +68,11 @@ export fn grow(scene: Scene, tool: Tool, quality: Quality) -> Landscape {
 
 // The layers are painted from the farthest to the nearest. `resolution` is in pixels to the
 // millimeter.
-pub fn sketched(scene: Scene, tool: Gouge, resolution: Int) -> Sketch {
-  var picture = Sketch(resolution)
-  horizon = water.horizon(scene.water)
-  light = sky.sun(scene.sky, horizon)
+pub fn sketched(scene: Scene, block: Block, chosen: Tool, resolution: Int) -> Sketch {
+  var picture = Sketch(block, resolution)
+  tool = Gouge { width: chosen.millimeters(), scale: picture.frame.scale }
+  horizon = water.horizon(scene.water, picture.frame)
+  light = sky.sun(scene.sky, picture.frame, horizon)
   sky.paint(edit picture, scene.sky, horizon, tool)
   hills.paint(edit picture, scene.hills, horizon, light, tool)
   water.paint(edit picture, scene.water, light, tool)

@@ -1,5 +1,7 @@
 import ../old_links { OldLink }
+import ../rules/block { extreme_blocks, first_block }
 import ../rules/sliver_model
+import ../rules/stages { Stage }
 
 // The most steps that it takes to get from any pixel to a wide one without leaving its tone. It's
 // none if some shape has no wide part at all.
@@ -28,7 +30,7 @@ fn longest_thin_reach(carved: Plan, tool_width: Int) -> Int? {
 test "a real landscape has every tone, and keeps no speck or long whisker" {
   set_time_limit(120s)
   tool = Tool.all[each(0..5)]
-  grown = grow(Scene {}, tool, :finished)
+  grown = grow(Scene {}, first_block, tool, :finished)
   expect (grown.plan.width, grown.plan.height) == (1200, 900)
   expect [0, 1, 2, 3, 4, 5].all(tone => grown.plan.tones.any(found => found == tone))
   expect longest_thin_reach(grown.rough, tool.pixels) is none
@@ -59,7 +61,67 @@ fn changes_among(pixels: Set<sliver_model.Pixel>, before: Plan, after: Plan) -> 
   pixels.count(((x, y)) => before.tones[y * before.width + x] != after.tones[y * before.width + x])
 }
 
-test "any scene can be sketched, and has something for the darkest ink" (scene: Scene, tool: Tool) {
+test "any scene can be sketched on any block, and has something for the darkest ink" (
+  scene: Scene,
+  block: Block,
+  tool: Tool,
+) {
   set_time_limit(120s)
-  expect sketched(scene, Gouge { width: tool.millimeters() }, 1).sorted_into_tones().tones.has(5)
+  expect sketched(scene, block, tool, 1).sorted_into_tones().tones.has(5)
+}
+
+test "on the extreme blocks, no sliver is left at the gouge's real width, and the stages nest" {
+  set_time_limit(240s)
+  block = extreme_blocks[each(0..4)]
+  (tool, tool_width) = each((Tool.finest, 3), (Tool.widest, 18))
+  carved = grow(Scene {}, block, tool, :finished).plan
+  expect (carved.width, carved.height) == (6 * block.width, 6 * block.height)
+  wide = sliver_model.wide_pixels_by_rows(carved, tool_width)
+  expect sliver_model.first_sliver(carved, wide) is none
+  for stage in 2..=5 {
+    (before, after) = (stages.guide(carved, Stage(stage - 1)), stages.guide(carved, Stage(stage)))
+    for at, surface in after { expect surface != :raised or before[at] == :raised }
+  }
+}
+
+test "on the extreme blocks, the sun is round and wholly on the block, at either end of its dial" {
+  set_time_limit(240s)
+  var scene = Scene {}
+  (scene.sky.clouds, scene.woods.density, scene.hills.height) = (0, 0, 0)
+  (scene.sky.sun_height, scene.sky.sun_across) = (100, each(0, 100))
+  carved = grow(scene, extreme_blocks[each(0..4)], each(Tool.finest, :widest), :finished).plan
+
+  // The sun is all the bare paper that's above the hills.
+  disc = sliver_model.all_pixels(carved.width, carved.height * 45 / 100)
+    .filter(((x, y)) => carved.tones[y * carved.width + x] == 0)
+  (columns, rows) = (Set.of(disc.map(it => it.0)), Set.of(disc.map(it => it.1)))
+  expect (columns.size - rows.size).abs() <= 1 and rows.size >= 60
+  expect (F64(disc.size) / F64(columns.size * rows.size)).is_near(0.785, 0.02)
+  expect not (rows.has(0) or columns.has(0) or columns.has(carved.width - 1))
+  expect columns.all(x => (x < carved.width / 2) == (scene.sky.sun_across == 0))
+}
+
+// With no reflection or ripples, the lake is a plain gradient, cut in level rows of marks.
+test "the gouge's marks are as far apart on any block, in real millimeters" {
+  block = (extreme_blocks.list() + [first_block])[each(0..5)]
+  var scene = Scene {}
+  (scene.water.level, scene.water.reflection, scene.water.ripples) = (100, 0, 0)
+  (scene.sky.sun_across, scene.woods.density, scene.woods.bank) = (100, 0, 0)
+  rough = sketched(scene, block, :fine, 6).sorted_into_tones()
+
+  // These are the distances from the middle of one ridge to the middle of the next.
+  var gaps = List<Int>()
+  for x in 0..rough.width / 2 by 20 {
+    var middles = List<Int>(), top: Int? = none
+    for y in rough.height / 2..rough.height * 9 / 10 {
+      (above, tone) = (rough.tones[(y - 1) * rough.width + x], rough.tones[y * rough.width + x])
+      if tone > above { top = y }
+      if tone < above and top.take() is some(from) { middles.push((from + y) / 2) }
+    }
+
+    for index in 1..middles.size { gaps.push(middles[index] - middles[index - 1]) }
+  }
+
+  // A 1 mm gouge's rows are 3 mm apart, to within a pixel. Some rows have no mark, and are skipped.
+  expect gaps.max_by(gap => gaps.count(other => other == gap)) is some(usual) and 17 <= usual <= 19
 }

@@ -1,4 +1,4 @@
-// What the dials say. A scene and a tool decide the whole landscape.
+// What the dials say. A scene, a block and a tool decide the whole landscape.
 
 pub type Percent = Int where 0 <= it <= 100
 

@@ -1,9 +1,8 @@
-// A picture in smooth shades, before it's sorted into tones. Positions are in millimeters.
+// A picture in smooth shades, before it's sorted into tones. Positions are in its frame's units.
+import ../rules/block { Block }
 import ../rules/inks { ink_count }
 import ../rules/plan { Plan, Tone }
-
-pub const block_width = 200.0
-pub const block_height = 150.0
+import ./frame { Frame }
 
 // A sketch has this many levels of shade from one tone to the next.
 pub const levels_per_tone = 50
@@ -16,29 +15,30 @@ pub data Paint { shade: F64, grain: F64 = 0.5 }
 pub data Column { index: Int, x: F64 }
 
 pub type Sketch {
+  pub readonly frame: Frame,
   pub readonly width: Size,
   pub readonly height: Size,
   pub readonly shades: List<u8>,
   grains: List<u8>,
-  pixels_per_mm: F64,
+  pixels_per_unit: F64,
 }
 
-pub fn Sketch.new(pixels_per_mm: Int) -> Sketch {
-  scale = F64(pixels_per_mm)
-  width = Size((block_width * scale).to_int_clamped())
-  height = Size((block_height * scale).to_int_clamped())
+pub fn Sketch.new(block: Block, pixels_per_mm: Int) -> Sketch {
+  frame = Frame(block)
+  (width, height) = (Size(block.width * pixels_per_mm), Size(block.height * pixels_per_mm))
+  pixels_per_unit = F64(pixels_per_mm) * frame.scale
   blank = List.filled(width * height, u8(0))
-  Sketch { width, height, shades: blank, grains: blank, pixels_per_mm: scale }
+  Sketch { frame, width, height, shades: blank, grains: blank, pixels_per_unit }
 }
 
 fn Sketch.pixel(self, position: F64, limit: Size) -> Int {
-  (position * @pixels_per_mm + 0.5).to_int_clamped(0, limit)
+  (position * @pixels_per_unit + 0.5).to_int_clamped(0, limit)
 }
 
-pub fn Sketch.columns(self, left: F64 = 0.0, right: F64 = block_width) -> List<Column> {
+pub fn Sketch.columns(self, left: F64 = 0.0, right: F64 = F64.infinity()) -> List<Column> {
   var found = List<Column>()
   for index in @pixel(left, @width)..@pixel(right, @width) {
-    found.push(Column { index, x: (F64(index) + 0.5) / @pixels_per_mm })
+    found.push(Column { index, x: (F64(index) + 0.5) / @pixels_per_unit })
   }
 
   found
@@ -47,7 +47,7 @@ pub fn Sketch.columns(self, left: F64 = 0.0, right: F64 = block_width) -> List<C
 // Paints over part of a column. Whatever falls outside the block is left out.
 pub fn Sketch.paint(edit self, column: Column, top: F64, bottom: F64, paint_at: fn(F64) -> Paint) {
   for row in @pixel(top, @height)..@pixel(bottom, @height) {
-    paint = paint_at((F64(row) + 0.5) / @pixels_per_mm)
+    paint = paint_at((F64(row) + 0.5) / @pixels_per_unit)
     at = row * @width + column.index
     level = paint.shade * F64(levels_per_tone) + 0.5
     @shades[at] = u8(level.to_int_clamped(0, ink_count * levels_per_tone))

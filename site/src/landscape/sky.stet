@@ -1,34 +1,38 @@
 // The sky, with its sun and clouds.
 import random
 import ./curves { anywhere, dome, ease, mix, ramp, wander }
+import ./frame { Frame }
 import ./gouge { Gouge }
 import ./scene { Sky, share }
-import ./sketch { Paint, Sketch, block_width }
+import ./sketch { Paint, Sketch }
 
 const sun_radius = 13.0
 
 pub data Sun { x: F64, y: F64 }
 
-pub fn sun(sky: Sky, horizon: F64) -> Sun {
+pub fn sun(sky: Sky, frame: Frame, horizon: F64) -> Sun {
+  // This is at least 5 mm, or the sky between the sun and the edge could be lost as a sliver.
+  gap = 5.0 / min(frame.scale, 1.0)
   Sun {
-    x: mix(sun_radius + 5.0, block_width - sun_radius - 5.0, share(sky.sun_across)),
-    y: mix(horizon - 5.0, sun_radius + 5.0, share(sky.sun_height)),
+    x: mix(sun_radius + gap, frame.width - sun_radius - gap, share(sky.sun_across)),
+    y: mix(horizon - 5.0, sun_radius + gap, share(sky.sun_height)),
   }
 }
 
 pub fn paint(edit picture: Sketch, sky: Sky, horizon: F64, tool: Gouge) {
-  light = sun(sky, horizon)
+  frame = picture.frame
+  (light, spread) = (sun(sky, frame, horizon), frame.spread())
   for column in picture.columns() {
-    picture.paint(column, 0.0, horizon, y => open_sky(sky, light, horizon, tool, column.x, y))
+    picture.paint(column, 0.0, horizon, y => open_sky(sky, spread, light, horizon, tool, column.x, y))
   }
 
   for index in 0..sky.cloud_count() {
-    paint_cloud(edit picture, grow_cloud(sky.seed, index, horizon), light, tool)
+    paint_cloud(edit picture, grow_cloud(sky.seed, index, frame, horizon), light, tool)
   }
 }
 
 // The sky darkens with height and with distance from the sun, whose disc is bare paper.
-fn open_sky(sky: Sky, light: Sun, horizon: F64, tool: Gouge, x: F64, y: F64) -> Paint {
+fn open_sky(sky: Sky, spread: F64, light: Sun, horizon: F64, tool: Gouge, x: F64, y: F64) -> Paint {
   (right, up) = (x - light.x, light.y - y)
   distance = (right * right + up * up).sqrt()
   if distance < sun_radius { return Paint { shade: 0.0 } }
@@ -38,7 +42,7 @@ fn open_sky(sky: Sky, light: Sun, horizon: F64, tool: Gouge, x: F64, y: F64) -> 
   glow = ramp(sun_radius + 3.0, 55.0, distance)
   grain = match sky.cut {
     :rings => tool.grain(sky.seed, right.atan2(up) * 55.0, distance)
-    :rays => tool.grain(sky.seed, distance, right.atan2(up) * 42.0, length: 6.0)
+    :rays => tool.grain(sky.seed, distance, right.atan2(up) * 42.0 * spread, length: 6.0)
     :wind => tool.grain(sky.seed, x, y + gust(sky.seed, x, y), length: 5.0)
     :still => tool.grain(sky.seed, x, y + 1.5 * wander(sky.seed, x / 45.0 + y / 30.0), length: 7.0)
   }
@@ -56,11 +60,11 @@ fn gust(seed: Int, x: F64, y: F64) -> F64 {
 type Puff { x: F64, radius: F64 }
 type Cloud { seed: Int, base: F64, puffs: List<Puff> }
 
-fn grow_cloud(seed: Int, index: Int, horizon: F64) -> Cloud {
+fn grow_cloud(seed: Int, index: Int, frame: Frame, horizon: F64) -> Cloud {
   var rng = random.stream(seed, index)
 
   // Steps of the golden ratio spread any number of clouds across the sky.
-  middle = (wander(seed, 0.0) + F64(index) * 0.618).floor_mod(1.0) * block_width
+  middle = (wander(seed, 0.0) + F64(index) * 0.618).floor_mod(1.0) * frame.width
   base = horizon * anywhere(edit rng, 0.16, 0.46)
   reach = anywhere(edit rng, 15.0, 28.0)
   var puffs = List<Puff>()

@@ -14,14 +14,14 @@ pub fn paint(edit picture: Sketch, tree: Tree, tool: Gouge) {
   if tree.is_broadleaf {
     for index, clump in clumps { paint_clump(edit picture, tree, index, clump, tool) }
   } else {
-    tiers = (2.5 + tree.height / (10.0 + 4.0 * tool.width)).to_int_clamped()
+    tiers = (2.5 + tree.height / (10.0 + tool.span(4.0))).to_int_clamped()
     for tier in reverse 0..tiers { paint_boughs(edit picture, tree, tier, tiers, tool) }
   }
 }
 
 // A trunk is always wider than the tool, or it would be lost as a sliver and the crown would float.
 fn paint_trunk(edit picture: Sketch, tree: Tree, tool: Gouge) {
-  half_width = 0.2 + 0.5 * tool.width + 0.012 * tree.height
+  half_width = tool.span(0.5, and_mm: 0.2) + 0.012 * tree.height
   for column in picture.columns(tree.x - 2.0 * half_width, tree.x + 2.0 * half_width) {
     flare = ramp(2.0 * half_width, half_width, (column.x - tree.x).abs()).powi(4)
     picture.paint(column, tree.foot - 0.6 * tree.height * flare, tree.foot + 4.0, _ => darkest)
@@ -51,7 +51,7 @@ fn paint_boughs(edit picture: Sketch, tree: Tree, tier: Int, tiers: Int, tool: G
 }
 
 // Highlights keep this far inside a tree's edge, so that it stands out against any hill.
-fn rim(tool: Gouge) -> F64 { 0.4 + 1.2 * tool.width }
+fn rim(tool: Gouge) -> F64 { tool.span(1.2, and_mm: 0.4) }
 
 // A broadleaf's crown is clumps of leaves. These are measured in heights of the tree.
 type Clump { right: F64, up: F64, radius: F64 }

@@ -1,6 +1,7 @@
 import test_tabs { BrowserTab, css }
 import ../landscape/landscape
 import ../landscape/scene { Scene }
+import ../rules/block { first_block }
 import ../visits { color_at, let_it_grow, link_a, open_studio }
 
 with test_tabs
@@ -40,7 +41,7 @@ test "each guide cuts the tone before it, mirrored, and the paper gains that sta
 
 test "a stage's instructions name the right inks, and its shares match a count of the pixels" {
   set_time_limit(120s)
-  tones = landscape.grow(Scene {}, :medium, :finished).plan.tones
+  tones = landscape.grow(Scene {}, first_block, :medium, :finished).plan.tones
   before = (F64(tones.count(tone => tone >= 2)) / 10_800.0).round()
   after = (F64(tones.count(tone => tone >= 3)) / 10_800.0).round()
 
@@ -90,7 +91,7 @@ test "a stage with nothing to cut says so, and a third of 1% isn't called about 
 
 test "a sliver has joined its neighbor in the preview, the guide and the sheets" {
   set_time_limit(120s)
-  grown = landscape.grow(Scene {}, :widest, :finished)
+  grown = landscape.grow(Scene {}, first_block, :widest, :finished)
 
   // This finds the middle of a patch that was sketched in the first ink and has joined the second.
   nearby = [0, -3, 3, -3600, 3600, -3603, -3597, 3597, 3603]

@@ -92,4 +92,6 @@ view Thumbnail(chosen: Design, label: Str) {
   </div>
 }
 
-fn draft_of(chosen: Design) -> Plan { landscape.grow(chosen.scene, chosen.tool, :draft).plan }
+fn draft_of(chosen: Design) -> Plan {
+  landscape.grow(chosen.scene, chosen.block, chosen.tool, :draft).plan
+}
