@@ -11,7 +11,13 @@
 @page { size: landscape; margin: 10mm; }
 @media screen { html, body { background: var(--bench); } }
 
-canvas { display: block; width: 100%; aspect-ratio: 4 / 3; }
+/* A picture keeps its --shape, and is as wide as it can be without being taller than --tallest. */
+canvas {
+  display: block;
+  width: min(100%, var(--tallest) * var(--shape));
+  aspect-ratio: var(--shape);
+  margin-inline: auto;
+}
 
 h2, h3 { font-family: var(--font-heading); }
 
@@ -19,6 +25,8 @@ h2, h3 { font-family: var(--font-heading); }
 .page {
   --picture-width: max(36rem, (100dvh - 11rem) * 1.1);
   --controls-width: 23.5rem;
+  --tallest: calc(0.705 * var(--picture-width));
+  --tallest-stage: calc(0.14 * var(--picture-width));
   max-width: calc(var(--picture-width) + var(--controls-width) + 4.5rem);
   margin-inline: auto;
   padding: 0 1.5rem 1rem;
@@ -92,7 +100,20 @@ h2, h3 { font-family: var(--font-heading); }
   print-color-adjust: exact;
 }
 
+/* An upright picture has the stages beside it, and takes the window's whole height. */
+@media screen and (width > 54rem) {
+  .upright {
+    --tallest: max(16rem, 100dvh - 13rem);
+    --tallest-stage: calc(var(--tallest) / 6.2);
+    display: grid;
+    grid-template-columns: minmax(0, 1fr) minmax(6rem, var(--tallest-stage));
+    align-items: start;
+    gap: 1.25rem;
+  }
+}
+
 @media screen and (max-width: 54rem) {
+  html, .page { --tallest: min(100dvh - 3rem, max(46dvh, min(71vw, 26rem))); }
   .page { max-width: 38rem; padding-inline: 0.75rem; }
   .bench { grid-template-columns: minmax(0, 1fr); gap: 0.75rem; }
 }
@@ -107,9 +128,10 @@ h2, h3 { font-family: var(--font-heading); }
 
 /* On an upright phone the picture stays in view while the dials scroll under it. */
 @media screen and (max-width: 54rem) and (min-height: 40rem) and (orientation: portrait) {
-  html { scroll-padding-top: calc(min(76vw, 29rem) + 2rem); }
+  html { scroll-padding-top: calc(var(--tallest) + 4rem); }
   .worktop, .easel { display: contents; }
-  .page .easel .mount { position: sticky; top: 0; z-index: 2; }
+  .page .easel .stand { position: sticky; top: 0; z-index: 2; }
+  .stand:not(.mount) { background: var(--bench); }
 }
 
 /* Only the sheets go on paper. With any padding they're too wide for Letter, and would be shrunk. */

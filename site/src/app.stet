@@ -39,7 +39,10 @@ view Page() {
   <div class="page" on.keydown={press(event)}>
     <Masthead/>
     <main class="bench">
-      <div class="worktop">
+      <div
+        class="worktop"
+        class.upright={studio.grown is some(grown) and grown.plan.width <= grown.plan.height}
+      >
         if studio.grown is some(grown) {
           <Worktop grown={grown}/>
         } else {

@@ -1,5 +1,6 @@
 import test_tabs { css }
-import ./visits { open_studio }
+import ./rules/block { extreme_blocks }
+import ./visits { open_on, open_studio }
 
 with test_tabs
 
@@ -33,6 +34,28 @@ test "the picture, its stages and all the dials fit a laptop's window" {
     for part in [".strip", ".controls"] {
       box = tab.bounding_box(css(part))
       expect box.y + box.height <= 800.0
+    }
+  }
+}
+
+test "on the extreme blocks, every picture has the block's shape, and the large one is all in view" {
+  set_time_limit(240s)
+  block = extreme_blocks[each(0..4)]
+  tab = open_on(block)
+  expect tab.is_visible("The finished print, {block.width} × {block.height} mm")
+  for screen in ["Watch it print", "Stop", "Carve"] {
+    tab.resize(1280, 800)
+    tab.click(screen)
+    for width in [1280, 390] {
+      tab.resize(width, 800)
+      expect not tab.overflows_horizontally(css("html"))
+      for box in tab.bounding_boxes(css("canvas")) {
+        expect (box.width / box.height * F64(block.height) / F64(block.width)).is_near(1.0, 0.01)
+      }
+
+      for box in tab.bounding_boxes(css(".easel canvas, .strip")) {
+        expect box.y >= 0.0 and box.y + box.height <= 800.0 and max(box.width, box.height) > 300.0
+      }
     }
   }
 }

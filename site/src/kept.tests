@@ -237,6 +237,23 @@ test "each print has a picture of its own landscape, in its own inks and paper" 
   expect shown == ["f2e3c0 8dbcc6 4a84a8", "000000 000000 000000"]
 }
 
+test "each print gives its size and has its shape, and one from before there were sizes is 200 by 150" {
+  set_time_limit(120s)
+  tab = open_studio()
+  older = old_links.code(:first)
+  store_print(tab, older, 1, "2027-02-01T12:00:00Z")
+  store_print(tab, "75x300_{older}", 2, "2027-02-01T12:00:00Z")
+  tab.click("Kept prints")
+  let_it_grow()
+  expect tab.texts(css(".kept-print small")) == ["75 × 300 mm", "1 mm gouge", "200 × 150 mm", "1 mm gouge"]
+  expect tab.bounding_boxes(css(".kept-print canvas")).map(box => (box.width, box.height))
+    == [(22.5, 90.0), (120.0, 90.0)]
+
+  tab.click("Close")
+  save_guide(tab)
+  expect kept_codes(tab) == [older, "75x300_{older}"]
+}
+
 test "a long list draws few pictures, fits a phone, and can be opened to its end" {
   set_time_limit(120s)
   tab = open_studio()

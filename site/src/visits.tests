@@ -1,11 +1,16 @@
 // Helpers for the page tests.
 import test_tabs { BrowserTab, TestColor, css, open_tab, wait }
+import ./design { Design }
+import ./rules/block { Block }
 
 pub fn open_studio(address: Str = "/", browser: Str = "tab") -> BrowserTab {
   tab = open_tab(address, browser: browser)
   let_it_grow()
   tab
 }
+
+// The first design, on this block.
+pub fn open_on(block: Block) -> BrowserTab { open_studio("/?print={Design { block }.code()}") }
 
 // A friend's link. Its first stage has four small cuts.
 pub const link_a = "235958-92304-666121-564999_0-0-0-0-0-100-100-100-0-0-100-0-0-0-100_wind_widest_f4d58d-eba05f-c4574a-6b3a5b-1f2440_cream"

@@ -23,7 +23,12 @@ pub fn paint(edit picture: Sketch, sky: Sky, horizon: F64, tool: Gouge) {
   frame = picture.frame
   (light, spread) = (sun(sky, frame, horizon), frame.spread())
   for column in picture.columns() {
-    picture.paint(column, 0.0, horizon, y => open_sky(sky, spread, light, horizon, tool, column.x, y))
+    picture.paint(
+      column,
+      0.0,
+      horizon,
+      y => open_sky(sky, spread, light, horizon, tool, column.x, y),
+    )
   }
 
   for index in 0..sky.cloud_count() {

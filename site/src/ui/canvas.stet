@@ -13,8 +13,16 @@ pub view Canvas(image: Image, label: Str) {
     if @surface is some(surface) { put(image, surface) }
   }
 
-  <canvas role="img" aria-label={label} on.mount={@surface = element}></canvas>
+  <canvas
+    role="img"
+    aria-label={label}
+    style.--shape={shape(image.width, image.height)}
+    on.mount={@surface = element}
+  ></canvas>
 }
+
+// The style sheets size every picture by this.
+pub fn shape(width: Int, height: Int) -> F64 { F64(width) / F64(height) }
 
 fn put(image: Image, surface: HTMLCanvasElement) {
   surface.width = image.width

@@ -39,7 +39,11 @@ pub view CarvePanel(plan: Plan) {
   </section>
   <section class="group">
     <header><h2>"Your paper afterward"</h2></header>
-    <div class="proof" style.background-color="{studio.colors[0].color()}">
+    <div
+      class="proof"
+      style.--shape={canvas.shape(plan.width, plan.height)}
+      style.background-color="{studio.colors[0].color()}"
+    >
       <Canvas
         image={pictures.print(plan.shrunk(2), tour.stage, studio.colors)}
         label="The paper after stage {tour.stage}"

@@ -6,6 +6,7 @@
   box-shadow: 0 1px 2px #0003, 0 12px 30px -12px #0006;
 }
 
+.paper { width: min(100%, var(--tallest) * var(--shape) + 6%); margin-inline: auto; }
 .block { padding-bottom: 0.25rem; border-radius: 0.4rem; background: #5b4636; }
 
 /* The buttons go below the guide, since in its corner they would hide cuts. */

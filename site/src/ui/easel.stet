@@ -20,12 +20,14 @@ pub view Preview(grown: Landscape) {
   }
 
   <figure class="easel">
-    <div class="mount paper" style.background-color="{studio.colors[0].color()}">
-      if tour.printing is some(stage) {
-        <Pull key={stage} plan={grown.plan} stage={stage}/>
-      } else {
-        <Canvas image={@image} label={tour.lens.description}/>
-      }
+    <div class="stand" style.--shape={canvas.shape(grown.plan.width, grown.plan.height)}>
+      <div class="mount paper" style.background-color="{studio.colors[0].color()}">
+        if tour.printing is some(stage) {
+          <Pull key={stage} plan={grown.plan} stage={stage}/>
+        } else {
+          <Canvas image={@image} label={tour.lens.description}/>
+        }
+      </div>
     </div>
     <figcaption>
       <Lenses/>
@@ -77,14 +79,14 @@ view Caption(grown: Landscape) {
     :print => if tour.printing is some(stage) {
       "Stage {stage}: cut, and then print {ink_notes.name(studio.colors[stage])}."
     } else {
-      "The finished print, 20 × 15 cm"
+      "The finished print, {studio.current.block.label()}"
     }
   }
 }
 
 pub view Guide(plan: Plan, stage: Stage) {
   <figure class="easel">
-    <div class="mount block">
+    <div class="stand mount block">
       <Zoomable label="Carving guide" most={4.0}><GuideCanvas plan={plan} stage={stage}/></Zoomable>
     </div>
     <figcaption>

@@ -12,6 +12,8 @@ ul { margin: 0; padding: 0; outline: none; list-style: none; }
   border-top: 1px solid var(--border);
 }
 
-.thumbnail { flex: none; width: 7.5rem; aspect-ratio: 4 / 3; box-shadow: 0 1px 3px #0004; }
+/* The rows are equally high, whatever shapes their pictures are. */
+.slot { --tallest: 5.625rem; display: grid; flex: none; place-items: center; width: 7.5rem; height: var(--tallest); }
+.thumbnail { width: min(100%, var(--tallest) * var(--shape)); aspect-ratio: var(--shape); box-shadow: 0 1px 3px #0004; }
 .words { display: grid; }
 .about { display: flex; flex: 1; flex-wrap: wrap; align-items: center; justify-content: space-between; gap: 0.25rem 1rem; }

@@ -54,6 +54,7 @@ view Row(print: KeptPrint, place: Int, on.open) {
     <div class="about">
       <div class="words">
         <b>{locale.moment_date(print.stamp.at)}</b>
+        <small class="muted">"{print.design.block.label()}"</small>
         <small class="muted">"{print.design.tool.label()} gouge"</small>
       </div>
       <div class="row">
@@ -85,10 +86,12 @@ view Thumbnail(chosen: Design, label: Str) {
     @plan = await worker.run(() => draft_of(wanted)) else draft_of(wanted)
   }
 
-  <div class="thumbnail" style.background-color="{@colors[0].color()}">
-    if @plan is some(plan) {
-      <Canvas image={pictures.print(plan, ink_count, @colors)} label={label}/>
-    }
+  <div class="slot" style.--shape={canvas.shape(chosen.block.width, chosen.block.height)}>
+    <div class="thumbnail" style.background-color="{@colors[0].color()}">
+      if @plan is some(plan) {
+        <Canvas image={pictures.print(plan, ink_count, @colors)} label={label}/>
+      }
+    </div>
   </div>
 }
 

@@ -2,6 +2,7 @@
 .toolbar p { flex: 1 1 16rem; margin: 0; }
 
 .leaf {
+  --tallest: 320mm;
   display: grid;
   grid-template-columns: minmax(0, 200fr) minmax(0, 50fr);
   align-items: start;
