@@ -1,7 +1,8 @@
 // Turns plans into pixels for a canvas.
-import ./landscape/landscape { Landscape }
+import ./landscape/landscape { Landscape, pixels_per_mm }
 import ./landscape/sketch { levels_per_tone }
 import ./rules/inks { InkOrder, Rgb, ink_count }
+import ./rules/parts { Part }
 import ./rules/plan { Plan }
 import ./rules/stages { Stage, Surface }
 
@@ -110,6 +111,31 @@ pub fn guide(plan: Plan, stage: Stage) -> Image {
 pub proof fn drawn_guides_nest(plan: Plan, earlier: Stage, later: Stage, at: Size) {
   require earlier < later and at < plan.tones.size
   claim if guide(plan, later).meaning(at) == :raised { guide(plan, earlier).meaning(at) == :raised }
+}
+
+// One part of a finished guide. Each of its rows is the run of the guide's that lies in the part.
+pub fn cropped(whole: Image, part: Part) -> Image {
+  require 0 <= part.left < part.right and 6 * part.right <= whole.width
+  require 0 <= part.top < part.bottom and 6 * part.bottom <= whole.height
+  claim result.width == 6 * (part.right - part.left)
+    and result.height == 6 * (part.bottom - part.top)
+  claim result.bytes.size == 4 * result.width * result.height
+  claim every row in 0..result.height {
+    every at in 0..4 * result.width {
+      result.bytes.get(4 * row * result.width + at)
+        == whole.bytes.get(4 * ((6 * part.top + row) * whole.width + 6 * part.left) + at)
+    }
+  }
+
+  (left, top) = (part.left * pixels_per_mm, part.top * pixels_per_mm)
+  (width, height) = (Size(part.width() * pixels_per_mm), Size(part.height() * pixels_per_mm))
+  var bytes = List<u8>()
+  for row in 0..height {
+    start = 4 * ((top + row) * whole.width + left)
+    bytes.extend(whole.bytes[start..start + 4 * width])
+  }
+
+  Image { width, height, bytes }
 }
 
 fn image(plan: Plan, color_at: fn(Int) -> Rgb) -> Image {

@@ -15,3 +15,11 @@ test "just the pixels that changed tone are pink, and they're what is counted" {
   expect [0, 4, 8, 12].map(at => bytes[at] != bytes[at + 1]) == [false, true, false, false]
   expect sample().sliver_percent() == 25.0
 }
+
+test "a part has six pixels to the millimeter, from its own place in the guide" {
+  bytes = List.filled_by(18 * 24, at => at).flat_map(at => [u8(at % 18), u8(at / 18), 0, 255])
+  piece =
+    cropped(Image { width: 18, height: 24, bytes }, Part { left: 1, top: 2, right: 3, bottom: 3 })
+  expect (piece.width, piece.height, piece.bytes.size) == (12, 6, 288)
+  expect piece.bytes[..4] == [6, 12, 0, 255] and piece.bytes[284..] == [17, 17, 0, 255]
+}
