@@ -9,6 +9,7 @@
 }
 
 @page { size: landscape; margin: 10mm; }
+@page portrait { size: portrait; }
 @media screen { html, body { background: var(--bench); } }
 
 /* A picture keeps its --shape, and is as wide as it can be without being taller than --tallest. */

@@ -30,7 +30,7 @@ MM_PER_POINT = 25.4 / 72
 
 
 def pictures_by_page(pdf):
-    """Gives each page's pictures, as their RGB bytes and the four numbers that scale or turn them."""
+    """Gives each page's pictures, largest first, as RGB bytes and the numbers that scale or turn them."""
     objects = dict(re.findall(rb"(\d+) 0 obj\n(.*?)\nendobj\n", pdf, re.S))
 
     def stream(number):
@@ -52,7 +52,7 @@ def pictures_by_page(pdf):
                     number = re.search(name + rb" (\d+) 0 R", page)[1]
                     if b"/Subtype /Image" in objects[number]:
                         pictures.append((stream(number), matrices[-1]))
-        pages.append(pictures)
+        pages.append(sorted(pictures, key=lambda picture: -len(picture[0])))
     return pages
 
 

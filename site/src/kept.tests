@@ -245,7 +245,8 @@ test "each print gives its size and has its shape, and one from before there wer
   store_print(tab, "75x300_{older}", 2, "2027-02-01T12:00:00Z")
   tab.click("Kept prints")
   let_it_grow()
-  expect tab.texts(css(".kept-print small")) == ["75 × 300 mm", "1 mm gouge", "200 × 150 mm", "1 mm gouge"]
+  expect tab.texts(css(".kept-print small"))
+    == ["75 × 300 mm", "1 mm gouge", "200 × 150 mm", "1 mm gouge"]
   expect tab.bounding_boxes(css(".kept-print canvas")).map(box => (box.width, box.height))
     == [(22.5, 90.0), (120.0, 90.0)]
 

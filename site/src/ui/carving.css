@@ -8,7 +8,7 @@
 }
 
 .takeaways { grid-template-columns: 1fr 1fr; }
-.takeaways .primary { grid-column: 1 / -1; }
+.takeaways .primary, .takeaways small { grid-column: 1 / -1; text-align: center; }
 
 .strip { display: grid; grid-template-columns: repeat(5, minmax(0, 1fr)); align-items: start; gap: 2%; }
 .strip button { display: block; padding: 0; border-radius: 0; font-size: 0.8rem; text-align: start; }

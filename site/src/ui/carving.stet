@@ -11,7 +11,7 @@ import ../tour
 import ./canvas { Canvas }
 import ./guide { Instructions }
 import ./inking { Swatch }
-import ./sheets { Sheets }
+import ./sheets { SheetCount, Sheets }
 
 pub view CarvePanel(plan: Plan) {
   <section class="group">
@@ -69,6 +69,7 @@ view Takeaways(plan: Plan) {
     <button class="primary" on.click={@shows_sheets = true}>
       <Icon name={icons.printer}/>"Print all five guides"
     </button>
+    <small class="muted"><SheetCount/></small>
     <button disabled={not studio.is_ready} on.click={await save_guide()}>
       <Icon name={icons.download}/>"Save this guide"
     </button>

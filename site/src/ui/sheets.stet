@@ -7,13 +7,16 @@ import ../ink_notes
 import ../keeping
 import ../kept
 import ../pictures
+import ../rules/block { Block }
 import ../rules/inks { ink_count }
+import ../rules/parts { Part }
 import ../rules/plan { Plan }
 import ../rules/stages { Stage }
 import ../studio
 import ./canvas { Canvas }
 import ./guide { GuideCanvas, Instructions, Legend }
 import ./inking { Swatch }
+import ./part_sheets { HowToJoin, PartMap, PartSheets }
 
 // Sheets are only drawn for paper once they're asked for, or they would slow every change.
 var sent_to_print: Design? = none
@@ -44,7 +47,7 @@ pub view Sheets(on.close) {
 
   <dialog.Dialog class="sheets" aria-label="Sheets to print" on.close={on.close()}>
     <header class="toolbar">
-      <p>"Six sheets for A4 or Letter. Print them at 100%, so that the guides match your block."</p>
+      <p><SheetCount/>" Print them at 100%, so that the guides match your block."</p>
       <button on.click={on.close()}>"Close"</button>
       <button class="primary" disabled={not studio.is_ready} on.click={await print()}>
         <Icon name={icons.printer}/>"Print the sheets"
@@ -54,21 +57,40 @@ pub view Sheets(on.close) {
   </dialog.Dialog>
 }
 
+pub view SheetCount() {
+  "{parts.layout(studio.current.block).sheet_count()} sheets for A4 or Letter."
+}
+
 view Leaves() {
   if studio.is_ready and studio.grown is some(grown) {
-    <Cover plan={grown.plan}/>
-    for stage in 1..=ink_count { <StageSheet plan={grown.plan} stage={Stage(stage)}/> }
+    (plan, block) = (grown.plan, studio.current.block)
+    layout = parts.layout(block)
+    <div
+      class="leaves"
+      class.portrait={layout.way == :upright}
+      class.divided={not layout.parts.is_empty()}
+      style.--width={block.width}
+      style.--height={block.height}
+    >
+      <Cover plan={plan} block={block} part_count={layout.parts.size}/>
+      for stage in 1..=ink_count {
+        <StageSheet plan={plan} stage={Stage(stage)} block={block} all={layout.parts}/>
+        if not layout.parts.is_empty() {
+          <PartSheets plan={plan} stage={Stage(stage)} block={block} all={layout.parts}/>
+        }
+      }
+    </div>
   }
 }
 
-view Cover(plan: Plan) {
-  <article class="leaf light">
+view Cover(plan: Plan, block: Block, part_count: Int) {
+  <article class="leaf cover light">
     <h2>"One Block, Five Inks"</h2>
     <Canvas image={pictures.print(plan, ink_count, studio.colors)} label="The finished print"/>
     <div class="margin">
       <h3>"You'll need"</h3>
       <p>
-        "A 20 × 15 cm block, a {studio.current.tool.label()} gouge and a wider one for clearing, a roller, paper, and opaque inks:"
+        "A {block.label()} block, a {studio.current.tool.label()} gouge and a wider one for clearing, a roller, paper, and opaque inks:"
       </p>
       for index, ink in studio.ink_order.inks key index {
         <p class="ink"><Swatch color={ink}/>"{index + 1}. {ink_notes.name(ink)}"</p>
@@ -81,6 +103,7 @@ view Cover(plan: Plan) {
         "Tape down one corner for the block and another for the paper, so that every ink lands in the same place."
       </p>
       <p>"Where a corner or a point is too narrow for the gouge, round it off."</p>
+      if part_count > 0 { <HowToJoin part_count={part_count}/> }
     </div>
     <div class="foot">
       "This is the finished print, so don't carve from it. To open it again, type this link, and then "
@@ -90,12 +113,21 @@ view Cover(plan: Plan) {
   </article>
 }
 
-view StageSheet(plan: Plan, stage: Stage) {
+view StageSheet(plan: Plan, stage: Stage, block: Block, all: [Part]) {
   live ink = studio.colors[stage]
 
-  <article class="leaf light" data-stage="{stage}">
+  <article
+    class="leaf light"
+    class.whole={all.is_empty()}
+    class.mapped={not all.is_empty()}
+    data-stage="{stage}"
+  >
     <h2><Swatch color={@ink}/>"Stage {stage} of {ink_count}: {ink_notes.name(@ink)}"</h2>
-    <GuideCanvas plan={plan} stage={stage}/>
+    if all.is_empty() {
+      <GuideCanvas plan={plan} stage={stage}/>
+    } else {
+      <PartMap plan={plan} stage={stage} block={block} all={all}/>
+    }
     <div class="margin">
       <Instructions plan={plan} stage={stage}/>
       <h3>"Your paper afterward"</h3>
@@ -106,8 +138,14 @@ view StageSheet(plan: Plan, stage: Stage) {
     </div>
     <div class="foot">
       <Legend/>
-      <span>"Mirrored, so trace it face up."</span>
-      <span class="ruler">"Check: 5 cm"</span>
+      if all.is_empty() {
+        <span>"Mirrored, so trace it face up."</span>
+        <span class="ruler">"Check: 5 cm"</span>
+      } else {
+        <span>
+          "The guide follows, in {all.size.with_noun("part", "parts")}. It's mirrored, so trace it face up."
+        </span>
+      }
     </div>
   </article>
 }
