@@ -93,7 +93,7 @@ test "three hundred more links give the tones that they always gave, at one pixe
   expect codec.hex(hash.digest()[..8]) == "abc6e9ad35c6b1b4"
 }
 
-fn saved_by(tab: BrowserTab, button: Str, name: Str) -> Image {
+pub fn saved_by(tab: BrowserTab, button: Str, name: Str) -> Image {
   tab.click(button)
   let_it_grow()
   file = tab.downloads().last() else panic("nothing was saved")
@@ -104,7 +104,7 @@ fn saved_by(tab: BrowserTab, button: Str, name: Str) -> Image {
 }
 
 // Each pixel as 0xRRGGBBAA.
-fn pixels(image: Image) -> List<u32> {
+pub fn pixels(image: Image) -> List<u32> {
   List.filled_by(image.width * image.height, at => image.bytes.load_be32(4 * at))
 }
 

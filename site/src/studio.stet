@@ -116,6 +116,8 @@ pub fn choose_paper(paper: Paper) { change(it => it.paper = paper) }
 
 pub fn cut_sky(cut: SkyCut) { change(it => it.scene.sky.cut = cut) }
 
+pub fn choose_block(block: Block) { change(it => it.block = block) }
+
 pub fn choose_tool(tool: Tool) { change(it => it.tool = tool) }
 
 pub fn regrow(layer: Layer) { change(it => dials.regrow(edit it.scene, layer, new_seed())) }

@@ -4,9 +4,11 @@ import ../dials { Dial, Layer }
 import ../landscape/landscape { Tool }
 import ../landscape/scene { SkyCut }
 import ../studio
+import ./block_choice { BlockChoice }
 import ./knob { Knob }
 
 pub view ComposePanel() {
+  <BlockChoice/>
   for layer in Layer.all { <LayerDials layer={layer}/> }
   <ToolChoice/>
 }
