@@ -131,6 +131,14 @@ pub fn cropped(whole: Image, part: Part) -> Image {
   (width, height) = (Size(part.width() * pixels_per_mm), Size(part.height() * pixels_per_mm))
   var bytes = List<u8>()
   for row in 0..height {
+    invariant bytes.size == 4 * row * width
+    invariant every done in 0..row {
+      every at in 0..4 * width {
+        bytes.get(4 * done * width + at)
+          == whole.bytes.get(4 * ((top + done) * whole.width + left) + at)
+      }
+    }
+
     start = 4 * ((top + row) * whole.width + left)
     bytes.extend(whole.bytes[start..start + 4 * width])
   }

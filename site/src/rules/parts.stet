@@ -60,18 +60,18 @@ pub fn layout(block: Block) -> Layout {
     }
   }
 
-  for way in Way.all {
-    if block.width <= way.whole_width and block.height <= way.whole_height {
-      return Layout { way, parts: [] }
-    }
-  }
-
+  if fits_whole(block, :on_its_side) { return Layout { way: :on_its_side, parts: [] } }
+  if fits_whole(block, :upright) { return Layout { way: :upright, parts: [] } }
   (sideways, upright) = (divided(block, :on_its_side), divided(block, :upright))
   if upright.size < sideways.size {
     Layout { way: :upright, parts: upright }
   } else {
     Layout { way: :on_its_side, parts: sideways }
   }
+}
+
+fn fits_whole(block: Block, way: Way) -> Bool {
+  block.width <= way.whole_width and block.height <= way.whole_height
 }
 
 // No side is so long that it needs more than two parts.
@@ -97,6 +97,11 @@ fn lower(part: Part) -> Part { Part { ..part, top: seam(part.bottom) - overlap /
 pub proof fn parts_are_fewest(block: Block, way: Way, others: [Part]) {
   require others.all(part => part.fits(way)) and covers(others, block)
   claim layout(block).parts.size <= others.size
+
+  // Along a side that's too long for one part, no part has both corners.
+  spec (right, bottom) = (block.width - 1, block.height - 1)
+  prove others.any(part => part.has(0, 0)) and others.any(part => part.has(right, 0))
+  prove others.any(part => part.has(0, bottom)) and others.any(part => part.has(right, bottom))
 }
 
 pub type Edge = top | bottom | left | right

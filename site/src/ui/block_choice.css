@@ -1,4 +1,4 @@
-.group { gap: 0.3rem; padding-block: 0.5rem; }
+.group { grid-template-columns: minmax(0, 1fr); gap: 0.3rem; padding-block: 0.5rem; }
 h2 { white-space: nowrap; }
 
 select, input { height: 1.8rem; min-height: 0; margin: 0; padding-block: 0; font-size: 0.82rem; }
