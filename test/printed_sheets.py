@@ -4,10 +4,9 @@
 A page test can't do this, since it reads a canvas one point at a time and never sees the paper.
 """
 import hashlib
-import re
-import zlib
 
 from chromium import open_site
+from pdfs import PAPER_INCHES, sheets_in
 
 # This is `wind` in site/src/old_links.tests, with its fingerprint and its paper and inks.
 LINK = (
@@ -25,35 +24,11 @@ WORDIEST_LINK = (
 
 WIDTH, HEIGHT = 1200, 900
 SYMBOLS = {"c9c2b4": "#", "c42b1c": "x", "e8664f": "x", "ffffff": "."}
-PAPER_INCHES = {"A4": (8.27, 11.69), "Letter": (8.5, 11)}
-MM_PER_POINT = 25.4 / 72
 
 
 def pictures_by_page(pdf):
-    """Gives each page's pictures, largest first, as RGB bytes and the numbers that scale or turn them."""
-    objects = dict(re.findall(rb"(\d+) 0 obj\n(.*?)\nendobj\n", pdf, re.S))
-
-    def stream(number):
-        return zlib.decompressobj().decompress(objects[number].split(b"stream\n", 1)[1])
-
-    pages = []
-    for page in (body for body in objects.values() if re.match(rb"<</Type /Page\b", body)):
-        pictures, matrices = [], [(MM_PER_POINT, 0, 0, MM_PER_POINT)]
-        for line in stream(re.search(rb"/Contents (\d+)", page)[1]).splitlines():
-            match line.split():
-                case [b"q"]:
-                    matrices.append(matrices[-1])
-                case [b"Q"]:
-                    matrices.pop()
-                case [*numbers, b"cm"]:
-                    (a, b, c, d), (e, f, g, h) = map(float, numbers[:4]), matrices[-1]
-                    matrices[-1] = (a * e + b * g, a * f + b * h, c * e + d * g, c * f + d * h)
-                case [name, b"Do"]:
-                    number = re.search(name + rb" (\d+) 0 R", page)[1]
-                    if b"/Subtype /Image" in objects[number]:
-                        pictures.append((stream(number), matrices[-1]))
-        pages.append(sorted(pictures, key=lambda picture: -len(picture[0])))
-    return pages
+    """Gives each page's pictures, as their RGB bytes and the four numbers that scale or turn them."""
+    return [[picture[:2] for picture in sheet.pictures] for sheet in sheets_in(pdf)]
 
 
 def symbols(rgb):
