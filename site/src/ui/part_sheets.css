@@ -1,6 +1,6 @@
 svg { position: absolute; top: 0; width: 100%; height: auto; overflow: visible; forced-color-adjust: none; }
 
-.map { position: relative; margin: 0; }
+.map { position: relative; max-width: var(--picture); margin: 0; }
 .map rect { fill: none; stroke: #222; stroke-width: 1.2; }
 .map circle { fill: white; stroke: #222; stroke-width: 1.2; }
 .map text { fill: #222; font-size: 22px; font-weight: 600; text-anchor: middle; dominant-baseline: central; }

@@ -41,12 +41,16 @@ pub view PartMap(plan: Plan, stage: Stage, block: Block, all: [Part]) {
 }
 
 // The parts are cut from one picture, so they have just the pixels of the guide that's saved.
+fn cut_up(whole: Image, all: [Part]) -> List<Image> {
+  all.map(part => pictures.cropped(whole, part))
+}
+
 pub view PartSheets(plan: Plan, stage: Stage, block: Block, all: [Part]) {
-  live whole = pictures.guide(plan, stage)
+  live images = cut_up(pictures.guide(plan, stage), all)
 
   for index, part in all key index {
     <PartSheet
-      image={pictures.cropped(@whole, part)}
+      image={@images[index]}
       stage={stage}
       part={part}
       number="{index + 1} of {all.size}"

@@ -50,7 +50,7 @@
 }
 
 @media screen and (max-width: 54rem) {
-  :global(.leaf) { grid-template-columns: minmax(0, var(--picture)); }
+  :global(.leaf) { grid-template-columns: minmax(0, 1fr); }
 }
 
 /* A4 and Letter both have room for 259 by 190 mm, either way round. */
