@@ -89,6 +89,24 @@ test "a stage with nothing to cut says so, and a third of 1% isn't called about 
   expect cut_and_roll(tab, 5)[0].contains("striped, less than 1% of the block.")
 }
 
+// With no trees or bank, a wide gouge leaves little of the darkest ink on a small block.
+fn open_bare_shore(seed: Int) -> BrowserTab {
+  open_studio(
+    "/?print=75x75_3-1-1-{seed}_66-80-40-45-50-60-70-55-65-50-70-0-60-0-0_rings_widest_f4d58d-eba05f-c4574a-6b3a5b-1f2440_cream"
+  )
+}
+
+test "an ink with 274 pixels is rolled over less than 1%, and one with none isn't printed" {
+  set_time_limit(120s)
+  expect cut_and_roll(open_bare_shore(12), 5)[1]
+    == "Roll Indigo over the less than 1% that's still raised."
+
+  tab = open_bare_shore(188)
+  expect cut_and_roll(tab, 5)[1]
+    == "There's nothing to print at this stage, since nothing is still raised."
+  expect tab.count(css(".instructions li")) == 2
+}
+
 test "a sliver has joined its neighbor in the preview, the guide and the sheets" {
   set_time_limit(120s)
   grown = landscape.grow(Scene {}, first_block, :widest, :finished)
