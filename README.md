@@ -15,6 +15,8 @@ It's written in Stet, whose pages are experimental. It has been tried only in Ch
     stet test --scripts   # needs Node 22.15 or later, Chromium, and Python 3.10 or later
     stet release          # writes the site to site/dist
 
+After changing the sheets, also run slow/every_layout.py, as its first lines say.
+
 ## The rules
 
 **Each stage's raised area lies within the previous stage's, pixel for pixel.** This is proved for any picture. So is that a guide shows as gone exactly what earlier guides cut, and that printing the five mirrored guides in turn on bare paper gives the picture. The proofs go as far as the bytes of an image: each pixel of a guide is in a color that means what's to be done there, and each pixel of a preview is in its tone's color.
@@ -28,13 +30,13 @@ It's written in Stet, whose pages are experimental. It has been tried only in Ch
 - nothing that's as wide as the tool is changed;
 - the joining comes to an end.
 
-The first three are also proved of every finished landscape, at the width of the tool that it was grown for. They rest on the meaning of "sliver" that's given below, and in rules/wideness.stet and rules/sliver_rule.stet. The order in which slivers are joined is only tested, against a slow, plain model on small random pictures, with each real tool. That model also looks for leftover slivers and lost wide shapes in six full-size landscapes.
+The first three are also proved of every finished landscape, on any block, at the width of the tool that it was grown for. So is that it has six pixels to each millimeter of its block. They rest on the meaning of "sliver" that's given below, and in rules/wideness.stet and rules/sliver_rule.stet. The order in which slivers are joined is only tested, against a slow, plain model on small random pictures, with each real tool. That model also looks for leftover slivers and lost wide shapes in eight full-size landscapes, and for leftover slivers on the four extreme blocks.
 
-**A stage never hides a cut by rounding.** It says "less than 1%" if there's something to cut but it's under 1% of the block, and that there's nothing to cut if there's nothing. It says to roll over "more than 99%" in place of a 100% that isn't exact. For any picture, it's proved that each of those is chosen in just those cases, that any other share is within a percentage point of the truth, and that a guide with nothing to cut shows no cut. It never says to roll over "0%", but "less than 1%", or that there's nothing to print if nothing is raised. Putting the choice into words is only tested.
+**A stage never hides a cut by rounding.** It says "less than 1%" if there's something to cut but it's under 1% of the block, and that there's nothing to cut if there's nothing. It says to roll over "more than 99%" in place of a 100% that isn't exact. It never says to roll over "0%", but "less than 1%", or that there's nothing to print if nothing is raised. For any picture, it's proved that each of those is chosen in just those cases, that any other share is within a percentage point of the truth, that a guide with nothing to cut shows no cut, and that one with nothing to print shows nothing raised. Putting the choice into words is only tested.
 
-**A block is from 75 to 320 whole millimeters each way.** Any other size is refused with the range, and the block stays. Each change is one step for Undo, and Regrow and Surprise me keep the block. The landscape is composed to fill it, without stretching. The gouge doesn't scale, so its marks and the rule for slivers are in real millimeters on every block.
+**A block is from 75 to 320 whole millimeters each way.** Any other size is refused with the range, and the block stays. Each change is one step for Undo, and Regrow and Surprise me keep the block. The landscape is composed to fill it, without stretching. The gouge doesn't scale, so its marks and the rule for slivers are in real millimeters on every block. The range is part of a block's type. The fields, Undo, the composition and the marks' spacing are only tested.
 
-**The block is part of the design,** in links, the saved design and Kept prints, so one landscape on two blocks is two prints. A link that's cut short, or has a size out of range, gets a warning and never opens on another block. Links and designs that give no size are 200 × 150 mm, with the guides that they always had.
+**The block is part of the design,** in links, the saved design and Kept prints, so one landscape on two blocks is two prints. A link that's cut short, or has a size out of range, gets a warning and never opens on another block. Links and designs that give no size are 200 × 150 mm, with the guides that they always had. This is only tested.
 
 **A kept print opens with the same guides and inks until you remove it,** whatever you do in any tab. The list outlasts the visit, and all tabs share it. A design goes on it only:
 
@@ -45,13 +47,22 @@ The latest is first, and one that's kept again moves to the front. Each has a sm
 
 **Every guide on paper at 100%, whole or joined at its marks, is the block's real size, mirrored, and of the finished design on show.** From any step, the browser's own Print gives the same sheets as "Print all five guides", and they fit both A4 and Letter. While the landscape is a draft or still growing, it gives only a line that says to wait, and keeps nothing. A saved guide or print is a PNG with six pixels to the millimeter, which it records. This is only tested.
 
-**A guide that's too large for its sheet comes in parts.** Up to 210 × 155 mm, either way round, there are six sheets. On any other block, each stage has a sheet with its instructions and a map, and then a sheet for each part. Parts are at most 250 × 170 mm, all the same way round, and as few as can cover the guide. They're alike at every stage, and numbered in reading order as they lie on the block. Neighbors overlap by 10 mm, and share two marks.
+**A guide that's too large for its sheet comes in parts.** Up to 210 × 155 mm, either way round, there are six sheets. On any other block, each stage has a sheet with its instructions and a map, and then a sheet for each part. Parts are at most 250 × 170 mm, all the same way round, and as few as can cover the guide. They're alike at every stage, and numbered in reading order as they lie on the block. Neighbors overlap by 10 mm, and share two marks. For every block, it's proved that:
+
+- the guide is whole on just those blocks, and otherwise its parts cover it, stay on it, and keep to that size;
+- the parts are in reading order and overlap by at least 10 mm, and no fewer could cover the guide;
+- neighbors have two marks at the same places of the block, on their edges and at least 75 mm apart;
+- a part's image has just the pixels of its place in the guide.
+
+Drawing the parts and their marks on the sheets, and counting the sheets, are only tested.
 
 **Different inks have different names.** An ink from the shelf, which includes White, has its own. Any other is named for the nearest and ends with its color code, as in "Ash gray mix #bbbbbb". This is only tested, on generated inks.
 
 ### Limits
 
 - **Corners, short necks and narrow points stay.** With a 3 mm gouge, that can be a spike 1.2 mm wide and 3 mm long, or a hair 0.2 mm wide and 0.7 mm long. The cover says to round off any corner or point that's too narrow for the gouge.
+- **A wide gouge on a small block** leaves little of the landscape. At 3 mm on 75 × 75, the trees run together.
+- **The largest block is heavy.** At 320 × 320 on a desktop, a landscape takes about 1.5 s to grow, and its sheets about 4 s to draw. Printing them takes the tab to nearly 2 GB, which may be too much for a phone. At 200 × 150, those are 0.5 s, 0.8 s and 0.7 GB.
 - **Links have no check digits,** so a mistyped digit can give a slightly different landscape with no warning. The cover says to compare the picture with its own after typing the link.
 - **Kept prints are in one browser,** and go if its data for the site is cleared. Chromium has room for about 28,000. A browser doesn't say whether printing was canceled, so the design is kept as soon as printing begins.
 
@@ -59,8 +70,9 @@ The latest is first, and one that's kept again moves to the front. Each has a sm
 
 They don't rule out a panic, and they say nothing of the landscape's shapes, the gouge marks, links, or the page itself: which design it grows, and which image it puts on a canvas, a sheet or a file. Those are only tested, and the page only in Chromium.
 
-- **An old link gives the same guides.** Six links, with every tool and every sky, have a fingerprint of every pixel of their five guides. The PNGs that the page saves from those links have to match it too, and to record a size of 200 × 150 mm. Three hundred more have a fingerprint of their tones at one pixel to the millimeter, before slivers are removed. A change that altered none of these would go unnoticed.
-- **The sheets.** For one link, test/printed_sheets.py prints the built site to a PDF on A4 and on Letter. It checks that each guide is 20 × 15 cm and isn't flipped, that every pixel matches the fingerprint and the canvas on the screen, and that following the guides gives the picture on the cover. Every step and dialog has to print the same pictures, and a draft none. A second link, with the longest names of inks, has to fit six sheets.
+- **An old link gives the same guides.** Eight links, with every tool and every sky, and two of them for other blocks, have a fingerprint of every pixel of their five guides. The PNGs that the page saves from those links have to match it too, and to record their real size. Three hundred more, at 200 × 150 mm, have a fingerprint of their tones at one pixel to the millimeter, before slivers are removed. A change that altered none of these would go unnoticed.
+- **The sheets.** For one link, test/printed_sheets.py prints the built site to a PDF on A4 and on Letter. It checks that each guide is 200 × 150 mm and isn't flipped, that every pixel matches the fingerprint and the canvas on the screen, and that following the guides gives the picture on the cover. Every step and dialog has to print the same pictures, and a draft none. A second link, with the longest names of inks, has to fit six sheets.
+- **The parts.** test/printed_parts.py prints an A4 block and the largest one, on both papers and by both routes. It counts the sheets, joins each stage's parts by where their marks are in the PDF, and compares every pixel with the saved guide. Sizes and marks have to be right to a hundredth of a millimeter. slow/every_layout.py does the same for 21 more blocks, on each side of every limit.
 - **Kept prints.** Two tabs are checked against a model of the rules, through shuffled changes, links, reloads, saving, printing, opening and removing.
 - **The rest.** Page tests read back the figures, and some points of the preview and the thumbnails. They also check that each of several tabs keeps its own design, and that nothing lies over a guide. test/high_contrast.py checks the colors of the inks and the legend in high contrast.
 
@@ -70,15 +82,17 @@ They don't rule out a panic, and they say nothing of the landscape's shapes, the
 - **Ties.** A patch keeps its own tone if that ties for the longest border, and otherwise takes the darker. Slivers are joined in reading order. Inks that are equally light keep the order of their pots, and draw a warning.
 - **Tones.** There are six: bare paper and five opaque inks. So the first stage cuts too. Changing the inks never changes the carving.
 - **The tool** also sets how far apart the gouge marks are. There are six pixels to the millimeter, except for the coarse drafts that show while a dial is held, which can't be saved.
+- **Other blocks.** Shapes scale with the block, alike across and down. A wide block takes in more of the shore, and a tall one stands its ranges one above another. A link begins with its size, as in `150x100_`, unless that's 200 × 150.
+- **Sheets.** All of a design's sheets are the same way round, and on their side if either way would do. Parts meet in the middle of the block. Their marks are crosshairs just outside the guide, at each end of the line to trim along. A stage with nothing to print has no Print step.
 - **Keeping a design.** The saved design is the one that was changed last, and a new tab opens with it. A tab never follows another's changes, even when it's reloaded, though Undo then opens the newer design. A link holds a whole design, and the cover sheet has it too. Opening a link leaves your saved design alone until you change something, and then it goes to Kept prints.
 
 ## The code
 
 In site/src:
 
-- rules/ has the rules for stages, inks, slivers and shares, and their claims, with the lemmas in rules/proofs/.
-- landscape/ paints the layers and cuts their gradients. It runs as Wasm, in a worker. A link holds only the dials and seeds, so a change here can alter the pictures that old links show. If old_links.tests fails, keep its fingerprints, and give the new pictures a new kind of link.
+- rules/ has the rules for stages, inks, slivers, shares, blocks and parts, and their claims, with the lemmas in rules/proofs/.
+- landscape/ paints the layers and cuts their gradients. It runs as Wasm, in a worker. frame.stet fits it to a block. A link holds only the block, dials and seeds, so a change here can alter the pictures that old links show. If old_links.tests fails, keep its fingerprints, and give the new pictures a new kind of link.
 - studio.stet has the design and its history, keeping.stet the saved design and links, and kept.stet the kept prints. tour.stet has what's on show, and ui/ has the views.
 - Nothing goes on paper but `Printout`, in ui/sheets.stet.
 
-It uses Stet's look, icons, tabs, dialog, toasts, tooltips, shortcuts, undo and zoomable. The dials are its own, since Stet has no knob, and each has a plain slider behind it. The strip of stages is buttons and not tabs, because none is selected while you compose. The inks aren't in a sortable list, because their order isn't yours to choose. The kept prints are a plain list and not a data table, since they have one order and no columns to sort or filter.
+It uses Stet's look, icons, tabs, dialog, toasts, tooltips, shortcuts, undo and zoomable. The dials are its own, since Stet has no knob, and each has a plain slider behind it. The strip of stages is buttons and not tabs, because none is selected while you compose. The common sizes are a plain select and not a combobox, since there are only six. The inks aren't in a sortable list, because their order isn't yours to choose. The kept prints are a plain list and not a data table, since they have one order and no columns to sort or filter.
