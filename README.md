@@ -2,7 +2,7 @@
 
 A web page that grows a landscape and plans it as a reduction print. You print a pale ink, cut away part of the block, and print a darker ink on top, five times over.
 
-1. **Compose.** Give the size of your block. Drag the dials for the sky, hills, water and trees, or use the arrow keys. Regrow gives new shapes from the same dials. Say how wide your smallest gouge is.
+1. **Compose.** Give the size of your block, and the width of a border if you want one. Drag the dials for the sky, hills, water and trees, or use the arrow keys. Regrow gives new shapes from the same dials. Say how wide your smallest gouge is.
 2. **Ink.** Take a set of five inks, or mix your own in any order.
 3. **Carve.** Each stage has a mirrored guide. Print all five at your block's real size, or save them as pictures.
 
@@ -37,6 +37,12 @@ The first three are also proved of every finished landscape, on any block, at th
 **A block is from 75 to 320 whole millimeters each way.** Any other size is refused with the range, and the block stays. Each change is one step for Undo, and Regrow and Surprise me keep the block. The landscape is composed to fill it, without stretching. The gouge doesn't scale, so its marks and the rule for slivers are in real millimeters on every block. The range is part of a block's type. The fields, Undo, the composition and the marks' spacing are only tested.
 
 **The block is part of the design,** in links, the saved design and Kept prints, so one landscape on two blocks is two prints. A link that's cut short, or has a size out of range, gets a warning and never opens on another block. Links and designs that give no size are 200 × 150 mm, with the guides that they always had. This is only tested.
+
+**A border is from 0 to 10 whole millimeters wide,** and 0 is none. Any other width is refused with the range, and the border stays. It runs along all four edges of the block in the darkest ink, and no stage cuts any of it. It lies over the landscape, which doesn't move or shrink. It's in every picture and in the stages' figures, and the cover gives its width and says to leave it uncut. A design with no border has the link and the guides that it always had.
+
+**The border gets no exception from the rule for slivers.** A scrap of the landscape that it leaves too thin joins a neighbor, which may be the border. A border that's narrower than the gouge would be a sliver itself, so it's widened to the gouge, in whole millimeters: 1 mm becomes 2 with a 1.5 or 2 mm gouge, and 1 or 2 mm becomes 3 with a 3 mm gouge. Compose says so, and the cover and Kept prints give the real width. The design keeps the width that you typed, so a finer gouge brings it back.
+
+**The border is part of the design,** in links, the saved design and Kept prints. Each change is one step for Undo, and Regrow, Surprise me and a change of block keep it.
 
 **A kept print opens with the same guides and inks until you remove it,** whatever you do in any tab. The list outlasts the visit, and all tabs share it. A design goes on it only:
 
