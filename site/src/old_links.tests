@@ -31,7 +31,7 @@ pub fn OldLink.design(self) -> Design {
 }
 
 pub fn OldLink.grown(self) -> Landscape {
-  landscape.grow(@design().scene, @design().block, @design().tool, :finished)
+  landscape.grow(@design().scene, @design().block, 0, @design().tool, :finished)
 }
 
 table symbol(surface: Surface) -> u8 {

@@ -51,7 +51,7 @@ task grow {
 }
 
 fn landscape_for(request: Request) -> Landscape {
-  landscape.grow(request.scene, request.block, request.tool, request.quality)
+  landscape.grow(request.scene, request.block, 0, request.tool, request.quality)
 }
 
 // The saved design is read only here, so another tab can't change a guide that's being carved from.

@@ -1,5 +1,6 @@
 // Grows a landscape from a scene, and works out how to carve it.
 import ../rules/block { Block }
+import ../rules/border { Border }
 import ../rules/plan { Plan }
 import ../rules/sliver_rule { follows_by_joins, has_no_sliver }
 import ../rules/slivers
@@ -27,6 +28,12 @@ pub fn Tool.millimeters(self) -> F64 { F64(@pixels) / F64(pixels_per_mm) }
 
 pub fn Tool.label(self) -> Text { "{@millimeters()} mm" }
 
+// How wide a border really is. One that's narrower than the tool would be a sliver, and be cut
+// away, so it's widened.
+pub fn Tool.real_border(self, asked: Border) -> Border {
+  if asked == 0 { 0 } else { max(asked, @pixels.ceil_div(pixels_per_mm)) }
+}
+
 // `shades` is the smooth sketch, `rough` is that sorted into tones, and `plan` has lost its
 // slivers.
 pub data Landscape { shades: List<u8>, rough: Plan, plan: Plan }
@@ -48,7 +55,13 @@ pub table Quality | coarseness: Int {
   finished        | 1
 }
 
-export fn grow(scene: Scene, block: Block, tool: Tool, quality: Quality) -> Landscape {
+export fn grow(
+  scene: Scene,
+  block: Block,
+  border: Border,
+  tool: Tool,
+  quality: Quality,
+) -> Landscape {
   claim if quality == :finished {
     result.plan.width == 6 * block.width and result.plan.height == 6 * block.height
   }
@@ -60,7 +73,12 @@ export fn grow(scene: Scene, block: Block, tool: Tool, quality: Quality) -> Land
       and keeps_wide(result.rough, result.plan, tool.pixels)
   }
 
-  picture = sketched(scene, block, tool, pixels_per_mm / quality.coarseness)
+  resolution = pixels_per_mm / quality.coarseness
+  var picture = sketched(scene, block, tool, resolution)
+
+  // The border goes on after the lake has its reflection, and before the slivers are joined, since
+  // it makes new ones of the shapes that it nearly covers.
+  picture.paint_border(tool.real_border(border) * resolution)
   rough = picture.sorted_into_tones()
   cleaned = slivers.without_slivers(rough, tool.pixels / quality.coarseness)
   Landscape { shades: picture.shades, rough, plan: cleaned }

@@ -30,7 +30,7 @@ fn longest_thin_reach(carved: Plan, tool_width: Int) -> Int? {
 test "a real landscape has every tone, and keeps no speck or long whisker" {
   set_time_limit(120s)
   tool = Tool.all[each(0..5)]
-  grown = grow(Scene {}, first_block, tool, :finished)
+  grown = grow(Scene {}, first_block, 0, tool, :finished)
   expect (grown.plan.width, grown.plan.height) == (1200, 900)
   expect [0, 1, 2, 3, 4, 5].all(tone => grown.plan.tones.any(found => found == tone))
   expect longest_thin_reach(grown.rough, tool.pixels) is none
@@ -74,7 +74,7 @@ test "on the extreme blocks, no sliver is left at the gouge's real width, and th
   set_time_limit(240s)
   block = extreme_blocks[each(0..4)]
   (tool, tool_width) = each((Tool.finest, 3), (Tool.widest, 18))
-  carved = grow(Scene {}, block, tool, :finished).plan
+  carved = grow(Scene {}, block, 0, tool, :finished).plan
   expect (carved.width, carved.height) == (6 * block.width, 6 * block.height)
   wide = sliver_model.wide_pixels_by_rows(carved, tool_width)
   expect sliver_model.first_sliver(carved, wide) is none
@@ -89,7 +89,7 @@ test "on the extreme blocks, the sun is round and wholly on the block, at either
   var scene = Scene {}
   (scene.sky.clouds, scene.woods.density, scene.hills.height) = (0, 0, 0)
   (scene.sky.sun_height, scene.sky.sun_across) = (100, each(0, 100))
-  carved = grow(scene, extreme_blocks[each(0..4)], each(Tool.finest, :widest), :finished).plan
+  carved = grow(scene, extreme_blocks[each(0..4)], 0, each(Tool.finest, :widest), :finished).plan
 
   // The sun is all the bare paper that's above the hills.
   disc = sliver_model.all_pixels(carved.width, carved.height * 45 / 100)
@@ -124,4 +124,58 @@ test "the gouge's marks are as far apart on any block, in real millimeters" {
 
   // A 1 mm gouge's rows are 3 mm apart, to within a pixel. Some rows have no mark, and are skipped.
   expect gaps.max_by(gap => gaps.count(other => other == gap)) is some(usual) and 17 <= usual <= 19
+}
+
+// How many pixels lie between this one and the nearest edge.
+fn depth(carved: Plan, at: Int) -> Int {
+  (x, y) = (at % carved.width, at / carved.width)
+  min(min(x, carved.width - 1 - x), min(y, carved.height - 1 - y))
+}
+
+test "a border is widened only if it's narrower than the gouge" {
+  expect Tool.all.map(tool => [0, 1, 2, 3, 10].map(asked => "{tool.real_border(asked)}").join(" "))
+    == ["0 1 2 3 10", "0 1 2 3 10", "0 2 2 3 10", "0 2 2 3 10", "0 3 3 3 10"]
+}
+
+test "a border covers just the edge of any sketch, and is whole once the slivers have gone" (
+  scene: Scene,
+  block: Block,
+  border: Border,
+  tool: Tool,
+) {
+  set_time_limit(240s)
+  (plain, grown) = (sketched(scene, block, tool, 2), grow(scene, block, border, tool, :draft))
+  pixels = 2 * tool.real_border(border)
+  for at, tone in plain.sorted_into_tones().tones {
+    if depth(grown.plan, at) < pixels {
+      expect (grown.shades[at], grown.rough.tones[at], grown.plan.tones[at]) == (250, 5, 5)
+    } else {
+      expect (grown.shades[at], grown.rough.tones[at]) == (plain.shades[at], tone)
+    }
+  }
+}
+
+test "by the model, a border is no sliver and leaves none, even if it's asked to be too narrow" {
+  set_time_limit(120s)
+  (tool, asked, pixels) = each(
+    (Tool.finest, 1, 6),
+    (Tool.fine, 1, 6),
+    (Tool.fine, 4, 24),
+    (Tool.medium, 1, 12),
+    (Tool.broad, 1, 12),
+    (Tool.widest, 1, 18),
+    (Tool.widest, 2, 18),
+    (Tool.widest, 10, 60),
+  )
+
+  carved = grow(Scene {}, Block { width: 75, height: 101 }, asked, tool, :finished).plan
+  wide = sliver_model.wide_pixels_by_rows(carved, tool.pixels)
+  expect sliver_model.first_sliver(carved, wide) is none
+  expect carved.tones.find_where(tone => tone != 5) is some(first)
+    and first / carved.width == pixels
+  for stage in 1..=5 {
+    for at, surface in stages.guide(carved, Stage(stage)) {
+      expect surface == :raised or depth(carved, at) >= pixels
+    }
+  }
 }

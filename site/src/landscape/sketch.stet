@@ -55,6 +55,19 @@ pub fn Sketch.paint(edit self, column: Column, top: F64, bottom: F64, paint_at: 
   }
 }
 
+// Paints the darkest shade over this many pixels along each edge.
+pub fn Sketch.paint_border(edit self, pixels: Int) {
+  require 0 <= pixels <= @width
+
+  darkest = u8(ink_count * levels_per_tone)
+  for row in 0..@height {
+    (start, end) = (row * @width, (row + 1) * @width)
+    reach = if pixels <= row < @height - pixels { pixels } else { @width }
+    @shades[start..start + reach].fill(darkest)
+    @shades[end - reach..end].fill(darkest)
+  }
+}
+
 // The shade at the nearest point of the block.
 pub fn Sketch.shade_at(self, x: F64, y: F64) -> F64 {
   F64(@shades[@pixel(y, @height - 1) * @width + @pixel(x, @width - 1)]) / F64(levels_per_tone)

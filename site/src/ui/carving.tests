@@ -41,7 +41,7 @@ test "each guide cuts the tone before it, mirrored, and the paper gains that sta
 
 test "a stage's instructions name the right inks, and its shares match a count of the pixels" {
   set_time_limit(120s)
-  tones = landscape.grow(Scene {}, first_block, :medium, :finished).plan.tones
+  tones = landscape.grow(Scene {}, first_block, 0, :medium, :finished).plan.tones
   before = (F64(tones.count(tone => tone >= 2)) / 10_800.0).round()
   after = (F64(tones.count(tone => tone >= 3)) / 10_800.0).round()
 
@@ -109,7 +109,7 @@ test "an ink with 274 pixels is rolled over less than 1%, and one with none isn'
 
 test "a sliver has joined its neighbor in the preview, the guide and the sheets" {
   set_time_limit(120s)
-  grown = landscape.grow(Scene {}, first_block, :widest, :finished)
+  grown = landscape.grow(Scene {}, first_block, 0, :widest, :finished)
 
   // This finds the middle of a patch that was sketched in the first ink and has joined the second.
   nearby = [0, -3, 3, -3600, 3600, -3603, -3597, 3597, 3603]

@@ -16,7 +16,7 @@ test "the sketch has more colors than there are inks, and the print comes back a
 
 test "the slivers' caption gives their share for the chosen tool" {
   set_time_limit(120s)
-  grown = landscape.grow(Scene {}, first_block, :broad, :finished)
+  grown = landscape.grow(Scene {}, first_block, 0, :broad, :finished)
   var changed = 0
   for at, tone in grown.plan.tones {
     if tone != grown.rough.tones[at] { changed += 1 }
