@@ -7,11 +7,12 @@ test "the code for a design stays the same, so that old links keep working" {
 test "any design reads back from its code" (
   scene: Scene,
   block: Block,
+  border: Border,
   tool: Tool,
   pots: [Rgb; 5],
   paper: Paper,
 ) {
-  chosen = Design { scene, block, tool, pots: pots.list(), paper }
+  chosen = Design { scene, block, border, tool, pots: pots.list(), paper }
   expect from_code(chosen.code()) == chosen
 }
 
@@ -48,6 +49,34 @@ test "a code whose size is out of range or garbled is refused" {
   )
 
   expect from_code("{size}_{first_code}") is none
+}
+
+test "a border comes after any size, and a code that gives none has none" {
+  expect from_code(first_code)?.border == 0 and from_code("100x300_{first_code}")?.border == 0
+  expect Design { border: 4 }.code() == "border4_{first_code}"
+  expect Design { block: Block { width: 100, height: 300 }, border: 10 }.code()
+    == "100x300_border10_{first_code}"
+}
+
+test "a code with a border is refused if it's cut short" (block: Block, border: Border) {
+  for code in [Design { border }.code(), Design { block, border }.code()] {
+    for size in 0..code.size { expect from_code(code.first_bytes(size)) is none }
+  }
+}
+
+test "a code whose border is out of range, garbled or out of place is refused" {
+  edge = each(
+    "border11",
+    "border-1",
+    "border2.5",
+    "border",
+    "4",
+    "border{"9".repeat(30)}",
+    "border4_border4",
+    "border4_100x300",
+  )
+
+  expect from_code("{each("", "100x300_")}{edge}_{first_code}") is none
 }
 
 test "a code with a part that's out of range, missing or extra is refused" {

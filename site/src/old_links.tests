@@ -10,11 +10,12 @@ import ./png_reader
 import ./rules/stages { Stage, Surface }
 import ./visits { let_it_grow, open_studio }
 
-pub type OldLink = first | rays | wind | highest | lowest | bold | narrow | flat
+pub type OldLink = first | rays | wind | highest | lowest | bold | narrow | flat | framed | widened
 
 // These have every tool and every sky, both kinds of tree, both banks, and both ends of every dial.
 // In `rays` and `wind` no two numbers are alike, so that no two can change places unnoticed.
-// The last two are for other blocks.
+// `narrow` and `flat` are for other blocks. The last two have borders, and that of `widened` is
+// narrower than its gouge.
 pub table code(link: OldLink) -> Str {
   :first   => "3-1-1-2_66-80-40-45-50-60-70-55-65-50-70-30-60-0-55_rings_fine_f4d58d-eba05f-c4574a-6b3a5b-1f2440_cream"
   :rays    => "482113-90210-7-650001_31-72-60-83-100-77-94-41-58-86-97-45-69-52-36_rays_finest_16181f-cfe3df-4a84a8-8dbcc6-224a78_white"
@@ -24,6 +25,8 @@ pub table code(link: OldLink) -> Str {
   :bold    => "12-345-6789-101113_44-91-20-70-25-66-35-62-81-27-53-40-74-18-48_still_widest_f7cdbf-e2949f-9670a6-4b4682-1f2440_cream"
   :narrow  => "100x300_482113-90210-7-650001_31-72-60-83-100-77-94-41-58-86-97-45-69-52-36_rays_fine_f4d58d-eba05f-c4574a-6b3a5b-1f2440_cream"
   :flat    => "251x97_5150-777777-31416-28_78-57-30-64-75-43-22-88-49-33-61-50-79-38-71_wind_medium_eee3a0-b5c47c-5d9b7c-286260-122c2e_buff"
+  :framed  => "border4_3-1-1-2_66-80-40-45-50-60-70-55-65-50-70-30-60-0-55_rings_fine_f4d58d-eba05f-c4574a-6b3a5b-1f2440_cream"
+  :widened => "101x125_border1_5150-777777-31416-28_78-57-30-64-75-43-22-88-49-33-61-50-79-38-71_wind_medium_eee3a0-b5c47c-5d9b7c-286260-122c2e_buff"
 }
 
 pub fn OldLink.design(self) -> Design {
@@ -31,7 +34,7 @@ pub fn OldLink.design(self) -> Design {
 }
 
 pub fn OldLink.grown(self) -> Landscape {
-  landscape.grow(@design().scene, @design().block, 0, @design().tool, :finished)
+  landscape.grow(@design().scene, @design().block, @design().border, @design().tool, :finished)
 }
 
 table symbol(surface: Surface) -> u8 {
@@ -60,6 +63,8 @@ pub table first_fingerprint(link: OldLink) -> Str {
   :bold    => "1200x900 04b19d6a182b4997"
   :narrow  => "600x1800 a5d3c8efae02491d"
   :flat    => "1506x582 fe93889da5ee3def"
+  :framed  => "1200x900 d38260bd18dfc268"
+  :widened => "606x750 afad52544cfccb00"
 }
 
 test "an old link gives the guides that it always gave, pixel for pixel" {

@@ -9,6 +9,7 @@ import ./landscape/landscape { Landscape, Quality, Tool }
 import ./landscape/scene { Percent, Scene, Seed, SkyCut, seed_count }
 import ./pictures
 import ./rules/block { Block }
+import ./rules/border { Border }
 import ./rules/inks { InkOrder, Rgb }
 import ./shelf { InkSet, Paper }
 
@@ -24,11 +25,12 @@ pub live can_redo = @history.can_redo()
 pub live ink_order = InkOrder(@current.pots)
 pub live colors = pictures.tone_colors(Rgb(@current.paper.code), @ink_order)
 
-data Request { scene: Scene, block: Block, tool: Tool, quality: Quality }
+data Request { scene: Scene, block: Block, border: Border, tool: Tool, quality: Quality }
 
 live wanted = Request {
   scene: @current.scene,
   block: @current.block,
+  border: @current.border,
   tool: @current.tool,
   quality: if @current.scene == @settled.scene { :finished } else { :draft },
 }
@@ -51,7 +53,7 @@ task grow {
 }
 
 fn landscape_for(request: Request) -> Landscape {
-  landscape.grow(request.scene, request.block, 0, request.tool, request.quality)
+  landscape.grow(request.scene, request.block, request.border, request.tool, request.quality)
 }
 
 // The saved design is read only here, so another tab can't change a guide that's being carved from.

@@ -96,5 +96,5 @@ view Thumbnail(chosen: Design, label: Str) {
 }
 
 fn draft_of(chosen: Design) -> Plan {
-  landscape.grow(chosen.scene, chosen.block, 0, chosen.tool, :draft).plan
+  landscape.grow(chosen.scene, chosen.block, chosen.border, chosen.tool, :draft).plan
 }
