@@ -120,6 +120,8 @@ pub fn cut_sky(cut: SkyCut) { change(it => it.scene.sky.cut = cut) }
 
 pub fn choose_block(block: Block) { change(it => it.block = block) }
 
+pub fn choose_border(border: Border) { change(it => it.border = border) }
+
 pub fn choose_tool(tool: Tool) { change(it => it.tool = tool) }
 
 pub fn regrow(layer: Layer) { change(it => dials.regrow(edit it.scene, layer, new_seed())) }

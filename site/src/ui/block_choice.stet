@@ -1,6 +1,7 @@
-// The size of her block, which she types or picks.
+// The size of her block, which she types or picks, and the border round it.
 import widgets/toasts
 import ../rules/block { Block, CommonSize, Side, longest_side, read_side, shortest_side }
+import ../rules/border { read_border, widest_border }
 import ../studio
 
 pub view BlockChoice() {
@@ -35,6 +36,7 @@ pub view BlockChoice() {
         "Turn the block"
       </button>
     </div>
+    <BorderField/>
   </section>
 }
 
@@ -61,4 +63,41 @@ view SideField(label: Str, side: Side, on.enter: Side) {
       on.change={enter(value)}
     />
   </label>
+}
+
+view BorderField() {
+  live asked = studio.current.border
+  live real = studio.current.real_border()
+
+  fn enter(typed: Str) {
+    if read_border(typed.trim()) is some(entered) {
+      studio.choose_border(entered)
+    } else {
+      toasts.show(
+        "The border has to be in whole millimeters, from 0 to {widest_border}.",
+        kind: :warning,
+      )
+    }
+  }
+
+  <div class="sides">
+    <label>
+      "Border"
+      <input
+        inputmode="numeric"
+        autocomplete="off"
+        aria-label="Border, in millimeters"
+        value="{@asked}"
+        on.change={enter(value)}
+      />
+    </label>
+    <span>"mm"</span>
+    <span class="border-note" role="status">
+      if @real > @asked {
+        <b>"Widened to {@real} mm for your gouge"</b>
+      } else {
+        <span class="muted">"Left uncut, to carry the roller"</span>
+      }
+    </span>
+  </div>
 }

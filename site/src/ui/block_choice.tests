@@ -7,7 +7,7 @@ with test_tabs
 const width_field = "Width of the block, in millimeters"
 const height_field = "Height of the block, in millimeters"
 
-fn enter(tab: BrowserTab, field: Str, typed: Str) {
+pub fn enter(tab: BrowserTab, field: Str, typed: Str) {
   tab.type(field, typed)
   tab.press_in(field, "enter")
 }
@@ -30,7 +30,7 @@ fn saved_sizes(tab: BrowserTab) -> List<(Int, Int)> {
   [(guide.width, guide.height), (print.width, print.height)]
 }
 
-fn copied_query(tab: BrowserTab) -> Text {
+pub fn copied_query(tab: BrowserTab) -> Text {
   tab.click("Copy a link")
   let_it_grow()
   link = tab.copied() else panic("the link was copied")

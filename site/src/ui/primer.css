@@ -10,4 +10,4 @@
 .primer h2 { margin: 0 0 0.4rem; font-size: 1.25rem; }
 .primer p { margin: 0; }
 
-.next { grid-template-columns: 1fr auto; align-items: center; padding-block: 0.7rem; }
+.next { grid-template-columns: 1fr auto; align-items: center; padding-block: 0.4rem; }
