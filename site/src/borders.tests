@@ -3,7 +3,7 @@ import test_tabs { BrowserTab, css }
 import ./old_links { first_fingerprint, saved_by, saved_fingerprint }
 import ./pictures { Image }
 import ./ui/block_choice { copied_query, enter }
-import ./visits { color_at, let_it_grow, open_studio }
+import ./visits { color_at, let_it_grow, open_kept, open_studio }
 
 with test_tabs
 
@@ -26,6 +26,13 @@ fn saved_print(tab: BrowserTab) -> Image {
 fn saved_guide(tab: BrowserTab, stage: Int) -> Image {
   tab.click(css(".strip button:nth-child({stage})"))
   saved_by(tab, "Save this guide", "stage-{stage}-mirrored-guide.png")
+}
+
+fn cover(tab: BrowserTab) -> Text {
+  tab.set_printing(true)
+  words = tab.texts(css(".cover"))[0]
+  tab.set_printing(false)
+  words
 }
 
 fn pixel(image: Image, x: Int, y: Int) -> u32 { image.bytes.load_be32(4 * (y * image.width + x)) }
@@ -66,6 +73,7 @@ test "with its border taken off, a design has its old link and guides, and Undo 
   set_border(tab, "0")
   expect copied_query(tab) == "print={old_links.code(:first)}"
   expect saved_fingerprint(tab) == first_fingerprint(:first)
+  expect not cover(tab).contains("border")
   tab.click("Compose")
   tab.click("Undo")
   expect tab.value(field) == "4"
@@ -165,4 +173,51 @@ test "all of Compose fits a laptop's window and a phone's width, even with a wid
       expect not tab.overflows_horizontally(css("html, .controls, .sides"))
     }
   }
+}
+
+test "on A4, a 10 mm border adds no sheet, and the cover says to leave it uncut" {
+  set_time_limit(240s)
+  tab = open_studio()
+  tab.type("Common sizes", "A4 (297 × 210 mm)")
+  set_border(tab, "10")
+  tab.click("Carve")
+  tab.click("Print all five guides")
+  expect tab.has_text(css(".toolbar"), "16 sheets") and tab.count(css(".leaf")) == 16
+  expect tab.has_text(css(".cover"), "Leave the 10 mm border uncut.")
+  expect tab.has_text(css(".cover"), "/?print=297x210_border10_{old_links.code(:first)}")
+}
+
+test "the cover and Kept prints give a widened border's real width" {
+  set_time_limit(120s)
+  tab = open_studio("/?print={old_links.code(:widened)}")
+  expect tab.value(field) == "1" and cover(tab).contains("Leave the 2 mm border uncut.")
+  tab.resize(320, 568)
+  tab.click("Kept prints")
+  expect tab.texts(css(".kept-print small")) == ["101 × 125 mm", "1.5 mm gouge", "2 mm border"]
+  expect not tab.overflows_horizontally(css("html, dialog, .kept-print"))
+}
+
+test "a landscape with and without a border is two kept prints, and a reload or a link keeps it" {
+  set_time_limit(300s)
+  tab = open_studio()
+  _ = saved_guide(tab, 1)
+  set_border(tab, "4")
+  _ = saved_guide(tab, 1)
+  tab.click("Kept prints")
+  let_it_grow()
+  expect tab.texts(css(".kept-print small"))
+    == ["200 × 150 mm", "1 mm gouge", "4 mm border", "200 × 150 mm", "1 mm gouge"]
+  expect edges(tab, "canvas[aria-label='Print 1']") == "1f2440"
+  expect color_at(tab, 58.0, 2.0, canvas: "canvas[aria-label='Print 2']") == "eba05f"
+
+  tab.reload()
+  let_it_grow()
+  friend = open_studio("/?{copied_query(tab)}", browser: "friend")
+  expect [tab.value(field), open_studio().value(field), friend.value(field)] == ["4", "4", "4"]
+  expect saved_fingerprint(friend) == first_fingerprint(:framed)
+  expect saved_fingerprint(tab) == first_fingerprint(:framed)
+
+  tab.reload()
+  open_kept(tab, 2)
+  expect tab.value(field) == "0" and saved_fingerprint(tab) == first_fingerprint(:first)
 }

@@ -56,6 +56,9 @@ view Row(print: KeptPrint, place: Int, on.open) {
         <b>{locale.moment_date(print.stamp.at)}</b>
         <small class="muted">"{print.design.block.label()}"</small>
         <small class="muted">"{print.design.tool.label()} gouge"</small>
+        if print.design.border > 0 {
+          <small class="muted">"{print.design.real_border()} mm border"</small>
+        }
       </div>
       <div class="row">
         <button aria-label="Open print {place}" data-code={print.design.code()} on.click={open()}>

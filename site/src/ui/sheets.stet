@@ -84,6 +84,8 @@ view Leaves() {
 }
 
 view Cover(plan: Plan, block: Block, part_count: Int) {
+  live border = studio.current.real_border()
+
   <article class="leaf cover light">
     <h2>"One Block, Five Inks"</h2>
     <Canvas image={pictures.print(plan, ink_count, studio.colors)} label="The finished print"/>
@@ -96,6 +98,7 @@ view Cover(plan: Plan, block: Block, part_count: Int) {
         <p class="ink"><Swatch color={ink}/>"{index + 1}. {ink_notes.name(ink)}"</p>
       }
       <h3>"Before you cut"</h3>
+      if @border > 0 { <p><b>"Leave the {@border} mm border uncut."</b></p> }
       <p>
         "The guides are already mirrored. Lay each one face up on the block, over carbon paper, and trace it."
       </p>
