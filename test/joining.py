@@ -89,9 +89,10 @@ def joined(parts, columns, width, height):
     return whole
 
 
-def check_block(width, height, sheet_count, columns=1):
+def check_block(width, height, sheet_count, columns=1, design=DESIGN):
+    """Returns the five joined guides."""
     print(f"Checking {width} x {height}", flush=True)
-    with open_site(f"/?print={width}x{height}_{DESIGN}") as tab:
+    with open_site(f"/?print={width}x{height}_{design}") as tab:
         tab.wait_for("document.querySelector('.strip') != null")
         printed = {paper: sheets_in(tab.print_to_pdf(*size)) for paper, size in PAPER_INCHES.items()}
         saved = []
@@ -110,8 +111,10 @@ def check_block(width, height, sheet_count, columns=1):
     for paper, sheets in printed.items():
         assert len(sheets) == sheet_count, f"there are {len(sheets)} sheets of {paper}"
         assert len({sheet[:2] for sheet in sheets}) == 1, "the sheets aren't all one way round"
-        each = sheet_count // 5
+        each, guides = sheet_count // 5, []
         for stage in range(5):
             own = sheets[1 + stage * each:1 + (stage + 1) * each]
             whole = joined([Part(sheet) for sheet in own[1:] or own], columns, 6 * width, 6 * height)
             assert hashlib.sha256(whole).digest() == saved[stage], f"guide {stage + 1} differs"
+            guides.append(whole)
+    return guides
