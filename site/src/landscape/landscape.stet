@@ -1,6 +1,6 @@
 // Grows a landscape from a scene, and works out how to carve it.
 import ../rules/block { Block }
-import ../rules/border { Border }
+import ../rules/border { Border, has_border, joins_keep_border }
 import ../rules/plan { Plan }
 import ../rules/sliver_rule { follows_by_joins, has_no_sliver }
 import ../rules/slivers
@@ -31,6 +31,12 @@ pub fn Tool.label(self) -> Text { "{@millimeters()} mm" }
 // How wide a border really is. One that's narrower than the tool would be a sliver, and be cut
 // away, so it's widened.
 pub fn Tool.real_border(self, asked: Border) -> Border {
+  claim if asked == 0 or 6 * asked >= @pixels {
+    result == asked
+  } else {
+    6 * (result - 1) < @pixels <= 6 * result
+  }
+
   if asked == 0 { 0 } else { max(asked, @pixels.ceil_div(pixels_per_mm)) }
 }
 
@@ -73,6 +79,11 @@ export fn grow(
       and keeps_wide(result.rough, result.plan, tool.pixels)
   }
 
+  // The border is whole at the width that the cover gives, and at the width that she asked for.
+  claim if quality == :finished {
+    has_border(result.plan, 6 * tool.real_border(border)) and has_border(result.plan, 6 * border)
+  }
+
   resolution = pixels_per_mm / quality.coarseness
   var picture = sketched(scene, block, tool, resolution)
 
@@ -81,6 +92,10 @@ export fn grow(
   picture.paint_border(tool.real_border(border) * resolution)
   rough = picture.sorted_into_tones()
   cleaned = slivers.without_slivers(rough, tool.pixels / quality.coarseness)
+  if quality == :finished and border > 0 {
+    proof joins_keep_border(rough, cleaned, tool.pixels, 6 * tool.real_border(border))
+  }
+
   Landscape { shades: picture.shades, rough, plan: cleaned }
 }
 

@@ -1,5 +1,6 @@
 // A picture in smooth shades, before it's sorted into tones. Positions are in its frame's units.
 import ../rules/block { Block }
+import ../rules/border { is_in_border }
 import ../rules/inks { ink_count }
 import ../rules/plan { Plan, Tone }
 import ./frame { Frame }
@@ -58,9 +59,28 @@ pub fn Sketch.paint(edit self, column: Column, top: F64, bottom: F64, paint_at: 
 // Paints the darkest shade over this many pixels along each edge.
 pub fn Sketch.paint_border(edit self, pixels: Int) {
   require 0 <= pixels <= @width
+  claim identical(self, Sketch { ..old self, shades: @shades }) and @shades.size == old @shades.size
+  claim every at in 0..@width * @height {
+    @shades.get(at)
+      == if is_in_border(at, @width, @height, pixels) {
+        u8(ink_count * levels_per_tone)
+      } else {
+        (old @shades).get(at)
+      }
+  }
 
   darkest = u8(ink_count * levels_per_tone)
   for row in 0..@height {
+    invariant @shades.size == old @shades.size
+    invariant every at in 0..@width * @height {
+      @shades.get(at)
+        == if at < row * @width and is_in_border(at, @width, @height, pixels) {
+          darkest
+        } else {
+          (old @shades).get(at)
+        }
+    }
+
     (start, end) = (row * @width, (row + 1) * @width)
     reach = if pixels <= row < @height - pixels { pixels } else { @width }
     @shades[start..start + reach].fill(darkest)
