@@ -71,16 +71,6 @@ pub fn Sketch.paint_border(edit self, pixels: Int) {
 
   darkest = u8(ink_count * levels_per_tone)
   for row in 0..@height {
-    invariant @shades.size == old @shades.size
-    invariant every at in 0..@width * @height {
-      @shades.get(at)
-        == if at < row * @width and is_in_border(at, @width, @height, pixels) {
-          darkest
-        } else {
-          (old @shades).get(at)
-        }
-    }
-
     (start, end) = (row * @width, (row + 1) * @width)
     reach = if pixels <= row < @height - pixels { pixels } else { @width }
     @shades[start..start + reach].fill(darkest)

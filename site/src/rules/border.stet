@@ -1,10 +1,9 @@
 // The strip along the block's four edges that's never cut, and so prints in the darkest ink.
-import ./footprint
 import ./inks { ink_count }
 import ./plan { Plan, Tone }
-import ./sliver_rule { Joins, beside, follows_by_joins, is_join, is_piece, is_repainted, is_sliver }
+import ./sliver_rule { Joins, beside, follows_by_joins, is_join, is_piece, is_sliver }
 import ./stages { Stage, guide, paper_after }
-import ./wideness { Disc, covers, is_round, is_wide_at, lies_on_tone }
+import ./wideness { Disc, covers, is_round, is_wide_at }
 
 part proofs/border
 

@@ -83,8 +83,6 @@ proof fn piece_of_border_stays(
   } by {
     inner_edge_is_wide(plan, tool_width, depth, at, next)
   }
-
-  prove every other: Tone { other == own or sliver_rule.border(plan, pixels, other) == 0 }
 }
 
 // Going along a piece, you never enter or leave the border.
@@ -111,7 +109,11 @@ proof fn all_in_or_all_out(
     all_in_or_all_out(plan, tool_width, depth, pixels, own, earlier)
     if beside(plan, pixels[earlier]).has(pixels[later]) {
       prove beside(plan, pixels[later]).has(pixels[earlier])
+
+      // This rules out leaving the border.
       inner_edge_is_wide(plan, tool_width, depth, pixels[earlier], pixels[later])
+
+      // This rules out entering it.
       inner_edge_is_wide(plan, tool_width, depth, pixels[later], pixels[earlier])
     }
   }
@@ -175,14 +177,7 @@ proof fn disc_in_border_is_wide(
   require at == (disc.top + down) * plan.width + disc.left + across
   claim is_wide_at(plan, disc.diameter, at)
 
-  prove covers(disc, plan.width, at)
   prove every other: Int {
     if covers(disc, plan.width, other) { plan.tones.get(other) == Tone(ink_count) }
-  } by {
-    if covers(disc, plan.width, other) {
-      footprint.stays_on_block(disc, plan.width, plan.height, other)
-    }
   }
-
-  prove lies_on_tone(disc, plan, plan.tones[at])
 }
