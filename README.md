@@ -30,7 +30,7 @@ After changing the sheets, also run slow/every_layout.py, as its first lines say
 - nothing that's as wide as the tool is changed;
 - the joining comes to an end.
 
-The first three are also proved of every finished landscape, on any block, at the width of the tool that it was grown for. So is that it has six pixels to each millimeter of its block. They rest on the meaning of "sliver" that's given below, and in rules/wideness.stet and rules/sliver_rule.stet. The order in which slivers are joined is only tested, against a slow, plain model on small random pictures, with each real tool. That model also looks for leftover slivers and lost wide shapes in eight full-size landscapes, and for leftover slivers on the four extreme blocks.
+The first three are also proved of every finished landscape, on any block, at the width of the tool that it was grown for. So is that it has six pixels to each millimeter of its block. They rest on the meaning of "sliver" that's given below, and in rules/wideness.stet and rules/sliver_rule.stet. The order in which slivers are joined is only tested, against a slow, plain model on small random pictures, with each real tool. That model also looks for leftover slivers and lost wide shapes in ten full-size landscapes, and for leftover slivers on the four extreme blocks and in eight more with borders.
 
 **A stage never hides a cut by rounding.** It says "less than 1%" if there's something to cut but it's under 1% of the block, and that there's nothing to cut if there's nothing. It says to roll over "more than 99%" in place of a 100% that isn't exact. It never says to roll over "0%", but "less than 1%", or that there's nothing to print if nothing is raised. For any picture, it's proved that each of those is chosen in just those cases, that any other share is within a percentage point of the truth, that a guide with nothing to cut shows no cut, and that one with nothing to print shows nothing raised. Putting the choice into words is only tested.
 
@@ -38,11 +38,11 @@ The first three are also proved of every finished landscape, on any block, at th
 
 **The block is part of the design,** in links, the saved design and Kept prints, so one landscape on two blocks is two prints. A link that's cut short, or has a size out of range, gets a warning and never opens on another block. Links and designs that give no size are 200 × 150 mm, with the guides that they always had. This is only tested.
 
-**A border is from 0 to 10 whole millimeters wide,** and 0 is none. Any other width is refused with the range, and the border stays. It runs along all four edges of the block in the darkest ink, and no stage cuts any of it. It lies over the landscape, which doesn't move or shrink. It's in every picture and in the stages' figures, and the cover gives its width and says to leave it uncut. A design with no border has the link and the guides that it always had.
+**A border is from 0 to 10 whole millimeters wide,** and 0 is none. Any other width is refused with the range, and the border stays. It runs along all four edges of the block in the darkest ink, and no stage cuts any of it. It lies over the landscape, which doesn't move or shrink. It's in every picture and in the stages' figures, and the cover gives its width and says to leave it uncut. A design with no border has the link and the guides that it always had. For every finished landscape, on any block and with any gouge, it's proved that the whole border has the darkest tone once the slivers have gone, so that all five guides leave it raised and all five inks print on it. The field, the cover, the drafts, that the landscape stays put, and that old links keep their guides, are only tested.
 
-**The border gets no exception from the rule for slivers.** A scrap of the landscape that it leaves too thin joins a neighbor, which may be the border. A border that's narrower than the gouge would be a sliver itself, so it's widened to the gouge, in whole millimeters: 1 mm becomes 2 with a 1.5 or 2 mm gouge, and 1 or 2 mm becomes 3 with a 3 mm gouge. Compose says so, and the cover and Kept prints give the real width. The design keeps the width that you typed, so a finer gouge brings it back.
+**The border gets no exception from the rule for slivers.** So what's proved of slivers holds with a border too. A scrap of the landscape that it leaves too thin joins a neighbor, which may be the border, so its inner edge can have small bumps. A border that's narrower than the gouge would be a sliver itself, so it's widened to the gouge, in whole millimeters: 1 mm becomes 2 with a 1.5 or 2 mm gouge, and 1 or 2 mm becomes 3 with a 3 mm gouge. Compose says so, and the cover and Kept prints give the real width. The design keeps the width that you typed, so a finer gouge brings it back. It's proved that just those borders are widened, and to just those widths.
 
-**The border is part of the design,** in links, the saved design and Kept prints. Each change is one step for Undo, and Regrow, Surprise me and a change of block keep it.
+**The border is part of the design,** in links, the saved design and Kept prints. Each change is one step for Undo, and Regrow, Surprise me and a change of block keep it. A link that's cut short, or whose border is out of range, gets the usual warning. This is only tested.
 
 **A kept print opens with the same guides and inks until you remove it,** whatever you do in any tab. The list outlasts the visit, and all tabs share it. A design goes on it only:
 
@@ -76,9 +76,9 @@ Drawing the parts and their marks on the sheets, and counting the sheets, are on
 
 They don't rule out a panic, and they say nothing of the landscape's shapes, the gouge marks, links, or the page itself: which design it grows, and which image it puts on a canvas, a sheet or a file. Those are only tested, and the page only in Chromium.
 
-- **An old link gives the same guides.** Eight links, with every tool and every sky, and two of them for other blocks, have a fingerprint of every pixel of their five guides. The PNGs that the page saves from those links have to match it too, and to record their real size. Three hundred more, at 200 × 150 mm, have a fingerprint of their tones at one pixel to the millimeter, before slivers are removed. A change that altered none of these would go unnoticed.
+- **An old link gives the same guides.** Ten links, with every tool and every sky, three of them for other blocks and two with borders, have a fingerprint of every pixel of their five guides. The PNGs that the page saves from those links have to match it too, and to record their real size. Three hundred more, at 200 × 150 mm, have a fingerprint of their tones at one pixel to the millimeter, before slivers are removed. A change that altered none of these would go unnoticed.
 - **The sheets.** For one link, test/printed_sheets.py prints the built site to a PDF on A4 and on Letter. It checks that each guide is 200 × 150 mm and isn't flipped, that every pixel matches the fingerprint and the canvas on the screen, and that following the guides gives the picture on the cover. Every step and dialog has to print the same pictures, and a draft none. A second link, with the longest names of inks, has to fit six sheets.
-- **The parts.** test/printed_parts.py prints an A4 block and the largest one, on both papers and by both routes. It counts the sheets, joins each stage's parts by where their marks are in the PDF, and compares every pixel with the saved guide. Sizes and marks have to be right to a hundredth of a millimeter. slow/every_layout.py does the same for 21 more blocks, on each side of every limit.
+- **The parts.** test/printed_parts.py prints an A4 block and the largest one, on both papers and by both routes. It counts the sheets, joins each stage's parts by where their marks are in the PDF, and compares every pixel with the saved guide. Sizes and marks have to be right to a hundredth of a millimeter. slow/every_layout.py does the same for 21 more blocks, on each side of every limit, and for five with borders. test/printed_border.py does it for A4 with a 10 mm border, which has to be on the four edges and not along the join.
 - **Kept prints.** Two tabs are checked against a model of the rules, through shuffled changes, links, reloads, saving, printing, opening and removing.
 - **The rest.** Page tests read back the figures, and some points of the preview and the thumbnails. They also check that each of several tabs keeps its own design, and that nothing lies over a guide. test/high_contrast.py checks the colors of the inks and the legend in high contrast.
 
@@ -88,7 +88,7 @@ They don't rule out a panic, and they say nothing of the landscape's shapes, the
 - **Ties.** A patch keeps its own tone if that ties for the longest border, and otherwise takes the darker. Slivers are joined in reading order. Inks that are equally light keep the order of their pots, and draw a warning.
 - **Tones.** There are six: bare paper and five opaque inks. So the first stage cuts too. Changing the inks never changes the carving.
 - **The tool** also sets how far apart the gouge marks are. There are six pixels to the millimeter, except for the coarse drafts that show while a dial is held, which can't be saved.
-- **Other blocks.** Shapes scale with the block, alike across and down. A wide block takes in more of the shore, and a tall one stands its ranges one above another. A link begins with its size, as in `150x100_`, unless that's 200 × 150.
+- **Other blocks.** Shapes scale with the block, alike across and down. A wide block takes in more of the shore, and a tall one stands its ranges one above another. A link begins with its size, as in `150x100_`, unless that's 200 × 150. Any border comes next, as in `border4_`.
 - **Sheets.** All of a design's sheets are the same way round, and on their side if either way would do. Parts meet in the middle of the block. Their marks are crosshairs just outside the guide, at each end of the line to trim along. A stage with nothing to print has no Print step.
 - **Keeping a design.** The saved design is the one that was changed last, and a new tab opens with it. A tab never follows another's changes, even when it's reloaded, though Undo then opens the newer design. A link holds a whole design, and the cover sheet has it too. Opening a link leaves your saved design alone until you change something, and then it goes to Kept prints.
 
@@ -96,8 +96,8 @@ They don't rule out a panic, and they say nothing of the landscape's shapes, the
 
 In site/src:
 
-- rules/ has the rules for stages, inks, slivers, shares, blocks and parts, and their claims, with the lemmas in rules/proofs/.
-- landscape/ paints the layers and cuts their gradients. It runs as Wasm, in a worker. frame.stet fits it to a block. A link holds only the block, dials and seeds, so a change here can alter the pictures that old links show. If old_links.tests fails, keep its fingerprints, and give the new pictures a new kind of link.
+- rules/ has the rules for stages, inks, slivers, shares, blocks, borders and parts, and their claims, with the lemmas in rules/proofs/.
+- landscape/ paints the layers and cuts their gradients. It runs as Wasm, in a worker. frame.stet fits it to a block. A link holds only the block, border, dials and seeds, so a change here can alter the pictures that old links show. If old_links.tests fails, keep its fingerprints, and give the new pictures a new kind of link.
 - studio.stet has the design and its history, keeping.stet the saved design and links, and kept.stet the kept prints. tour.stet has what's on show, and ui/ has the views.
 - Nothing goes on paper but `Printout`, in ui/sheets.stet.
 
