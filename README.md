@@ -19,9 +19,11 @@ After changing the sheets, also run slow/every_layout.py, as its first lines say
 
 ## The rules
 
-**Each stage's raised area lies within the previous stage's, pixel for pixel.** This is proved for any picture. So is that a guide shows as gone exactly what earlier guides cut, and that printing the five mirrored guides in turn on bare paper gives the picture. The proofs go as far as the bytes of an image: each pixel of a guide is in a color that means what's to be done there, and each pixel of a preview is in its tone's color.
+Whatever isn't called proved here is only tested. The proofs are about how pictures and figures are worked out, and not about how the page shows or prints them (see "Where the proofs stop").
 
-**Inks go from lightest to darkest,** by relative luminance. It's proved that the order has just the inks that you chose, that none is lighter than one before it, that equally light inks keep the order of their pots, and that no ink goes over one with less red, less green and less blue. The formula for luminance is only tested, against published values.
+**Each stage's raised area lies within the previous stage's, pixel for pixel.** This is proved for any picture. It's also proved that a guide shows as gone exactly what earlier guides cut, that printing the five mirrored guides in turn on bare paper gives the picture, and that every pixel of a guide or a preview is given the right color.
+
+**Inks go from lightest to darkest,** by relative luminance. It's proved that the order has just the inks that you chose, that none is lighter than one before it, that equally light inks keep the order of their pots, and that no ink goes over one that's darker in all of red, green and blue. The formula for luminance is only tested, against published values.
 
 **A sliver below the tool's width joins the neighboring tone with which it shares the longest border.** For any picture and any tool, it's proved that:
 
@@ -30,39 +32,39 @@ After changing the sheets, also run slow/every_layout.py, as its first lines say
 - nothing that's as wide as the tool is changed;
 - the joining comes to an end.
 
-The first three are also proved of every finished landscape, on any block, at the width of the tool that it was grown for. So is that it has six pixels to each millimeter of its block. They rest on the meaning of "sliver" that's given below, and in rules/wideness.stet and rules/sliver_rule.stet. The order in which slivers are joined is only tested, against a slow, plain model on small random pictures, with each real tool. That model also looks for leftover slivers and lost wide shapes in ten full-size landscapes, and for leftover slivers on the four extreme blocks and in eight more with borders.
+Every finished landscape is proved to keep the first three at its gouge's width, on any block and with any border, and to have six pixels to the millimeter. "Sliver" has the meaning that's given under "What the brief left open". The order in which slivers are joined is only tested.
 
-**A stage never hides a cut by rounding.** It says "less than 1%" if there's something to cut but it's under 1% of the block, and that there's nothing to cut if there's nothing. It says to roll over "more than 99%" in place of a 100% that isn't exact. It never says to roll over "0%", but "less than 1%", or that there's nothing to print if nothing is raised. For any picture, it's proved that each of those is chosen in just those cases, that any other share is within a percentage point of the truth, that a guide with nothing to cut shows no cut, and that one with nothing to print shows nothing raised. Putting the choice into words is only tested.
+**A stage never hides a cut by rounding.** It says "less than 1%" if there's something to cut but it's under 1% of the block, and that there's nothing to cut if there's nothing. It says to roll over "more than 99%" in place of a 100% that isn't exact. It never says to roll over "0%", but "less than 1%", or that there's nothing to print if nothing is raised. For any picture, it's proved that each of those is chosen in just those cases, that any other figure is within a percentage point of the truth, that a guide with nothing to cut shows no cut, and that one with nothing to print shows nothing raised.
 
-**A block is from 75 to 320 whole millimeters each way.** Any other size is refused with the range, and the block stays. Each change is one step for Undo, and Regrow and Surprise me keep the block. The landscape is composed to fill it, without stretching. The gouge doesn't scale, so its marks and the rule for slivers are in real millimeters on every block. The range is part of a block's type. The fields, Undo, the composition and the marks' spacing are only tested.
+**A block is from 75 to 320 whole millimeters each way.** Any other size is refused with the range, and the block stays. Each change is one step for Undo, and Regrow and Surprise me keep the block. The landscape is composed to fill it, without stretching. The gouge doesn't scale, so its marks and the rule for slivers are in real millimeters on every block.
 
-**The block is part of the design,** in links, the saved design and Kept prints, so one landscape on two blocks is two prints. A link that's cut short, or has a size out of range, gets a warning and never opens on another block. Links and designs that give no size are 200 × 150 mm, with the guides that they always had. This is only tested.
+**The block is part of the design,** in links, the saved design and Kept prints, so one landscape on two blocks is two prints. A link that's cut short, or has a size out of range, gets a warning and never opens on another block. Links and designs that give no size are 200 × 150 mm, with the guides that they always had.
 
-**A border is from 0 to 10 whole millimeters wide,** and 0 is none. Any other width is refused with the range, and the border stays. It runs along all four edges of the block in the darkest ink, and no stage cuts any of it. It lies over the landscape, which doesn't move or shrink. It's in every picture and in the stages' figures, and the cover gives its width and says to leave it uncut. A design with no border has the link and the guides that it always had. For every finished landscape, on any block and with any gouge, it's proved that the whole border has the darkest tone once the slivers have gone, so that all five guides leave it raised and all five inks print on it. The field, the cover, the drafts, that the landscape stays put, and that old links keep their guides, are only tested.
+**A border is from 0 to 10 whole millimeters wide,** and 0 is none. Any other width is refused with the range, and the border stays. It runs along all four edges of the block in the darkest ink, and no stage cuts any of it. It lies over the landscape, which doesn't move or shrink. It's in every picture and in the stages' figures, and the cover gives its width and says to leave it uncut. A design with no border has the link and the guides that it always had. For every finished landscape, it's proved that all five guides leave the whole border raised, and that all five inks print on it. That it covers no more of the landscape than its width is only tested.
 
-**The border gets no exception from the rule for slivers.** So what's proved of slivers holds with a border too. A scrap of the landscape that it leaves too thin joins a neighbor, which may be the border, so its inner edge can have small bumps. A border that's narrower than the gouge would be a sliver itself, so it's widened to the gouge, in whole millimeters: 1 mm becomes 2 with a 1.5 or 2 mm gouge, and 1 or 2 mm becomes 3 with a 3 mm gouge. Compose says so, and the cover and Kept prints give the real width. The design keeps the width that you typed, so a finer gouge brings it back. It's proved that just those borders are widened, and to just those widths.
+**The border gets no exception from the rule for slivers.** A scrap of the landscape that it leaves too thin joins a neighbor, which may be the border. So its inner edge can have small bumps, and marks can change farther in, by 4 cm in the worst case seen. Don't mix guides that have different borders.
 
-**The border is part of the design,** in links, the saved design and Kept prints. Each change is one step for Undo, and Regrow, Surprise me and a change of block keep it. A link that's cut short, or whose border is out of range, gets the usual warning. This is only tested.
+**A border is never narrower than the gouge.** A narrower one would be a sliver itself, so it's widened, in whole millimeters: 1 mm becomes 2 with a 1.5 or 2 mm gouge, and 1 or 2 mm becomes 3 with a 3 mm gouge. Compose says so, and the cover and Kept prints give the real width. The design keeps the width that you typed, so a finer gouge brings it back. It's proved that the real width is worked out in just this way, and that the border in the picture is at least that wide.
+
+**The border is part of the design,** in links, the saved design and Kept prints. Each change is one step for Undo, and Regrow, Surprise me and a change of block keep it. A link that's cut short, or whose border is out of range, gets the usual warning.
 
 **A kept print opens with the same guides and inks until you remove it,** whatever you do in any tab. The list outlasts the visit, and all tabs share it. A design goes on it only:
 
 - when you save one of its guides, or print its sheets by either route;
 - when it's the saved design, and a change replaces it in a tab that was showing a different one.
 
-The latest is first, and one that's kept again moves to the front. Each has a small picture and the day when it was last kept. Opening one is a change, which Undo takes back, and removing one asks first. If the browser can't store the list, the page says that the design wasn't kept, and offers its link. It's proved that keeping or removing a print writes to that print's key alone, that keeping never deletes, and that the list is sorted by turn, with a new turn later than all the others. When a design is kept, and that removing asks, are only tested.
+The latest is first, and one that's kept again moves to the front. Each has a small picture and the day when it was last kept. Opening one is a change, which Undo takes back, and removing one asks first. If the browser can't store the list, the page says that the design wasn't kept, and offers its link. It's proved that storing or removing a print touches only the entry under that print's link, that storing never deletes, and that sorting the list puts the latest first and drops none. That a design gets kept, that different designs have different links, and that a kept print opens as it was, are only tested.
 
-**Every guide on paper at 100%, whole or joined at its marks, is the block's real size, mirrored, and of the finished design on show.** From any step, the browser's own Print gives the same sheets as "Print all five guides", and they fit both A4 and Letter. While the landscape is a draft or still growing, it gives only a line that says to wait, and keeps nothing. A saved guide or print is a PNG with six pixels to the millimeter, which it records. This is only tested.
+**Every guide on paper at 100%, whole or joined at its marks, is the block's real size, mirrored, and of the finished design on show.** From any step, the browser's own Print gives the same sheets as "Print all five guides", and they fit both A4 and Letter. While the landscape is a draft or still growing, it gives only a line that says to wait, and keeps nothing. A saved guide or print is a PNG with six pixels to the millimeter, which it records.
 
 **A guide that's too large for its sheet comes in parts.** Up to 210 × 155 mm, either way round, there are six sheets. On any other block, each stage has a sheet with its instructions and a map, and then a sheet for each part. Parts are at most 250 × 170 mm, all the same way round, and as few as can cover the guide. They're alike at every stage, and numbered in reading order as they lie on the block. Neighbors overlap by 10 mm, and share two marks. For every block, it's proved that:
 
-- the guide is whole on just those blocks, and otherwise its parts cover it, stay on it, and keep to that size;
+- the guide is whole up to 210 × 155 mm, and otherwise its parts cover it, stay on it, and keep to that size;
 - the parts are in reading order and overlap by at least 10 mm, and no fewer could cover the guide;
 - neighbors have two marks at the same places of the block, on their edges and at least 75 mm apart;
 - a part's image has just the pixels of its place in the guide.
 
-Drawing the parts and their marks on the sheets, and counting the sheets, are only tested.
-
-**Different inks have different names.** An ink from the shelf, which includes White, has its own. Any other is named for the nearest and ends with its color code, as in "Ash gray mix #bbbbbb". This is only tested, on generated inks.
+**Different inks have different names.** An ink from the shelf, which includes White, has its own. Any other is named for the nearest and ends with its color code, as in "Ash gray mix #bbbbbb".
 
 ### Limits
 
@@ -74,9 +76,10 @@ Drawing the parts and their marks on the sheets, and counting the sheets, are on
 
 ### Where the proofs stop
 
-They don't rule out a panic, and they say nothing of the landscape's shapes, the gouge marks, links, or the page itself: which design it grows, and which image it puts on a canvas, a sheet or a file. Those are only tested, and the page only in Chromium.
+They don't rule out a panic, and they say nothing of the landscape's shapes, the gouge marks, links, or the page itself: which design it grows, and which image it puts on a canvas, a sheet or a file. Nor do they cover the words on the page, or drawing the parts and their marks on the sheets. Those are only tested, and the page only in Chromium.
 
 - **An old link gives the same guides.** Ten links, with every tool and every sky, three of them for other blocks and two with borders, have a fingerprint of every pixel of their five guides. The PNGs that the page saves from those links have to match it too, and to record their real size. Three hundred more, at 200 × 150 mm, have a fingerprint of their tones at one pixel to the millimeter, before slivers are removed. A change that altered none of these would go unnoticed.
+- **Slivers.** A slow, plain model checks the order of joining on small random pictures, with each real tool. It also looks for leftover slivers and lost wide shapes in ten full-size landscapes, and for leftover slivers on the four extreme blocks and in eight more with borders. The proofs' own meaning of "sliver" is in rules/wideness.stet and rules/sliver_rule.stet.
 - **The sheets.** For one link, test/printed_sheets.py prints the built site to a PDF on A4 and on Letter. It checks that each guide is 200 × 150 mm and isn't flipped, that every pixel matches the fingerprint and the canvas on the screen, and that following the guides gives the picture on the cover. Every step and dialog has to print the same pictures, and a draft none. A second link, with the longest names of inks, has to fit six sheets.
 - **The parts.** test/printed_parts.py prints an A4 block and the largest one, on both papers and by both routes. It counts the sheets, joins each stage's parts by where their marks are in the PDF, and compares every pixel with the saved guide. Sizes and marks have to be right to a hundredth of a millimeter. slow/every_layout.py does the same for 21 more blocks, on each side of every limit, and for five with borders. test/printed_border.py does it for A4 with a 10 mm border, which has to be on the four edges and not along the join.
 - **Kept prints.** Two tabs are checked against a model of the rules, through shuffled changes, links, reloads, saving, printing, opening and removing.
