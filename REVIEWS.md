@@ -1,5 +1,41 @@
 # Reviews
 
+## 2027-01-08, second review, of ae02018
+
+One new bug was found. The code is the same as in the review below, whose bug is still there. FIRST has the same meaning as it has there.
+
+### Bug: after the browser's graphics restart, the guides go blank, and print blank
+
+A browser restarts its graphics after a driver's fault or update, and the tab lives on. That's rare, but this page may stay open for days while inks dry. Here the restart was forced, by the DevTools command `Browser.crashGpuProcess`.
+
+**Input.** In a fresh browser, with the first design:
+
+1. Go to Carve, press "Print all five guides" and "Print the sheets", and close the dialog.
+2. Restart the graphics, and wait a few seconds. Chromium tells the page that its canvases are restored.
+3. Press "Next stage", and print again as in step 1, or by the browser's own Print.
+
+**The right answer.** The same six sheets as in step 1, and the pictures back on the screen. README.md says that every guide on paper is "of the finished design on show".
+
+**What it did.** After step 2, the guide, "Your paper afterward" and the five small stages are all empty, with no message. In step 3, the dialog's preview looks right, but **every guide on the printed sheets is blank,** and so is the cover's picture. There's no warning, and printing again gives the same. An A4 block gave 16 sheets with blank pictures.
+
+No work is lost. A reload cures it, and so does Regrow and then Undo. "Save this guide" still works, and so does printing if the tab hadn't printed before the restart. Without step 2, the second printing is right.
+
+### For the owner to decide
+
+- **A narrow guide can be dragged out of sight.** Open `?print=75x320_FIRST` at 1280 × 800, go to Carve, zoom in fully, and drag to the right a few times. Only the brown mount is left, and the view stays there at the next stage.
+- **A crash of the browser loses the last changes.** Killed 3 s after a change, it reopened with an earlier design, and said nothing. Kept prints was right, even half a second after a removal.
+- **Two small things.** A link that's cut within `?print` gets no warning, though every later cut does. After you remove the 35th kept print by keyboard, Tab jumps back to the 27th.
+
+### What was tried
+
+All of it was on the released site, in headless Chromium. Sheets were printed only to PDFs, with no real print dialog.
+
+- **Keeping.** Back and Forward among links, with and without the browser's cache of pages. Closing and killing the browser, blocked storage, a site in a subfolder, links with extra parameters, every cut of one link, and dates in three time zones.
+- **Landscapes.** 70 random designs, on blocks of all sizes, had the same pixels with the Wasm blocked. 600 random drafts grew as kept prints with no panic, and one opened in 0.6 s after a fast scroll. 100 surprises, half with a 3 mm gouge on a small block, each had all six tones.
+- **Controls.** 25 bursts of quick, random clicks each ended with the same guide and words as the design's link gave in a new tab. Also dragging off a dial, two fingers on two dials, a canceled touch, Ctrl+Z in dialogs, equal inks, and leaving Ink in the middle of mixing.
+- **Saving.** Five guides in quick succession, and leaving Carve just after a save, lost no file, even at 320 × 320 with the processor slowed four times.
+- **Windows.** The first block and the four extreme ones, at every step, in nine windows from 360 to 2560 px wide. No picture was stretched, no control was out of reach, and nothing scrolled sideways.
+
 ## 2027-01-08, of 206d86d
 
 One bug was found. Nothing was wrong in any guide or sheet.
