@@ -11,7 +11,7 @@ const field = "Border, in millimeters"
 const indigo: u32 = 0x1f2440ff
 const leave_raised: u32 = 0xc9c2b4ff
 
-fn set_border(tab: BrowserTab, typed: Str) {
+pub fn set_border(tab: BrowserTab, typed: Str) {
   tab.click("Compose")
   enter(tab, field, typed)
   let_it_grow()

@@ -2,6 +2,7 @@
 import test_tabs { BrowserTab, TestColor, css, open_tab, wait }
 import ./design { Design }
 import ./rules/block { Block }
+import ./rules/border { Border }
 
 pub fn open_studio(address: Str = "/", browser: Str = "tab") -> BrowserTab {
   tab = open_tab(address, browser: browser)
@@ -11,6 +12,14 @@ pub fn open_studio(address: Str = "/", browser: Str = "tab") -> BrowserTab {
 
 // The first design, on this block.
 pub fn open_on(block: Block) -> BrowserTab { open_studio("/?print={Design { block }.code()}") }
+
+// The code of the first design, with this border.
+pub fn with_border(border: Border) -> Text { Design { border }.code() }
+
+pub fn border_shown(tab: BrowserTab) -> Text {
+  tab.click("Compose")
+  tab.value("Border, in millimeters")
+}
 
 // A friend's link. Its first stage has four small cuts.
 pub const link_a = "235958-92304-666121-564999_0-0-0-0-0-100-100-100-0-0-100-0-0-0-100_wind_widest_f4d58d-eba05f-c4574a-6b3a5b-1f2440_cream"
