@@ -5,13 +5,14 @@ import storage
 import widgets/toasts
 import ./design { Design }
 import ./kept
+import ./moves { Move }
 
 live saved_code = storage.slot<Text>("design", "")
 
 // This is written before she has changed anything, when a notice of failure would only puzzle her.
 live tab_code = storage.slot<Text>("tab-design", "", area: :session, shows_notice: false)
 
-// The design that was changed last, in any tab.
+// The design that was edited last, in any tab.
 pub fn saved() -> Design? { design.from_code(@saved_code.value) }
 
 // The design that this tab had before it was reloaded.
@@ -19,17 +20,18 @@ pub fn held() -> Design? { design.from_code(@tab_code.value) }
 
 pub fn hold(chosen: Design) { @tab_code.set(chosen.code()) }
 
-// Saves a change from the design that this tab was showing. If some other design is the saved one,
-// this tab's Undo may never lead back to it, so it's kept first.
-pub fn save(chosen: Design, was_showing: Design) {
+// Stores what has to be stored when this tab moves from one design to another.
+pub fn follow(move: Move, from: Design, to: Design) {
   // A tab that has been asleep hasn't heard what the others have saved.
   @saved_code.read_again()
-  if saved() is some(replaced) and replaced != was_showing and replaced != chosen {
+  earlier = saved()
+  fate = moves.fate(move, earlier == from)
+  if fate == :kept_and_replaced and earlier is some(replaced) and replaced != to {
     kept.keep(replaced, subject: "Your earlier design")
   }
 
-  @saved_code.set(chosen.code())
-  hold(chosen)
+  if fate != :stays_saved { @saved_code.set(to.code()) }
+  hold(to)
 
   // Otherwise a reload would go back to the link's design.
   if router.query("print") is not none { router.replace("?") }

@@ -7,6 +7,7 @@ import ./dials { Dial, Layer }
 import ./keeping
 import ./landscape/landscape { Landscape, Quality, Tool }
 import ./landscape/scene { Percent, Scene, Seed, SkyCut, seed_count }
+import ./moves { Move }
 import ./pictures
 import ./rules/block { Block }
 import ./rules/border { Border }
@@ -15,9 +16,12 @@ import ./shelf { InkSet, Paper }
 
 pub var current = Design {}
 
-// This is the same as `current`, except in the middle of a gesture such as turning a dial.
-var settled = Design {}
-var history = undo.History<Design>.new()
+// A design in the history, and the move that led to it from the one before.
+data Stop { design: Design, move: Move }
+
+// This has the `current` design, except in the middle of a gesture such as turning a dial.
+var settled = Stop { design: Design {}, move: :going_over }
+var history = undo.History<Stop>.new()
 
 pub live can_undo = @history.can_undo()
 pub live can_redo = @history.can_redo()
@@ -32,7 +36,7 @@ live wanted = Request {
   block: @current.block,
   border: @current.border,
   tool: @current.tool,
-  quality: if @current.scene == @settled.scene { :finished } else { :draft },
+  quality: if @current.scene == @settled.design.scene { :finished } else { :draft },
 }
 
 pub var grown: Landscape? = none
@@ -60,15 +64,16 @@ fn landscape_for(request: Request) -> Landscape {
 // This tab's own design goes on top of it, and a link's on top of that. Undo takes each off again.
 fn open() {
   (saved, held, linked) = (keeping.saved(), keeping.held(), keeping.linked())
-  pile = [saved, held, linked].filter_map(it => it)
+  pile =
+    [saved, held, linked].filter_map(it => it).map(design => Stop { design, move: :going_over })
   for above in 1..pile.size {
     if pile[above - 1] != pile[above] { @history.record(pile[above - 1]) }
   }
 
-  @settled = pile.last() else Design {}
-  @current = @settled
+  if pile.last() is some(top) { @settled = top }
+  @current = @settled.design
   if linked is none {
-    keeping.hold(@settled)
+    keeping.hold(@current)
     if @history.can_undo() {
       toasts.show("This tab has kept its own design. Undo opens the one that was saved last.")
     }
@@ -77,14 +82,10 @@ fn open() {
 
 // Ends a gesture, which becomes one step for Undo.
 pub fn settle() {
-  if @current == @settled { return }
+  if @current == @settled.design { return }
   @history.record(@settled)
-  keep_current()
-}
-
-fn keep_current() {
-  keeping.save(@current, @settled)
-  @settled = @current
+  keeping.follow(:editing, @settled.design, @current)
+  @settled = Stop { design: @current, move: :editing }
 }
 
 fn change(make_change: fn(edit Design)) {
@@ -97,12 +98,18 @@ fn change(make_change: fn(edit Design)) {
 
 pub fn step_back() {
   settle()
-  if @history.undo(edit @current) { keep_current() }
+  undone = @settled.move
+  if @history.undo(edit @settled) { show_settled(undone) }
 }
 
 pub fn step_forward() {
   settle()
-  if @history.redo(edit @current) { keep_current() }
+  if @history.redo(edit @settled) { show_settled(@settled.move) }
+}
+
+fn show_settled(move: Move) {
+  keeping.follow(move, @current, @settled.design)
+  @current = @settled.design
 }
 
 // Turning and mixing are parts of a gesture, so the caller has to `settle` afterward.
