@@ -1,8 +1,12 @@
 import random
 import test_tabs { BrowserTab, css, open_blank_tab, wait }
+import ./borders { set_border }
 import ./design { Design }
 import ./old_links
-import ./visits { color_at, kept_codes, let_it_grow, link_a, listed_codes, open_kept, open_studio }
+import ./visits {
+  border_shown, color_at, kept_codes, let_it_grow, link_a, listed_codes, open_kept, open_studio,
+  with_border,
+}
 
 with test_tabs
 
@@ -65,6 +69,79 @@ test "a design whose guides were saved outlasts Regrow and its tab, and the late
   expect old_links.saved_fingerprint(tab) == old_links.first_fingerprint(:first)
 }
 
+// The first design is kept, and she has gone on to give it a 9 mm border.
+fn open_with_work_in_hand() -> BrowserTab {
+  tab = open_studio()
+  save_guide(tab)
+  set_border(tab, "9")
+  tab
+}
+
+fn remove_kept(tab: BrowserTab, place: Int) {
+  tab.click("Kept prints")
+  tab.click("Remove print {place}")
+  tab.click("Remove")
+  tab.click("Close")
+}
+
+test "opening a print keeps the design that it replaces, and browsing changes no place or day" {
+  set_time_limit(240s)
+  tab = open_with_work_in_hand()
+  open_kept(tab, 1)
+  tab.reload()
+  expect border_shown(tab) == "0" and kept_codes(tab) == [9, 0].map(with_border)
+
+  store_print(tab, with_border(9), 2, "2027-02-02T12:00:00Z")
+  store_print(tab, with_border(0), 1, "2027-02-01T12:00:00Z")
+  for (place, border) in [(1, "9"), (2, "0")] {
+    open_kept(tab, place)
+    expect border_shown(tab) == border and border_shown(open_studio()) == border
+    tab.click("Kept prints")
+    expect listed_codes(tab) == [9, 0].map(with_border)
+    expect tab.texts(css(".kept-print b")) == ["Feb 2, 2027", "Feb 1, 2027"]
+    tab.click("Close")
+  }
+}
+
+test "undoing the opening of a print that she has removed doesn't bring it back, then or later" {
+  set_time_limit(240s)
+  tab = open_with_work_in_hand()
+  open_kept(tab, 1)
+  remove_kept(tab, 2)
+  tab.click("Undo")
+  expect border_shown(tab) == "9" and kept_codes(tab) == [with_border(9)]
+  expect border_shown(open_studio()) == "9"
+  tab.click("Regrow")
+  expect kept_codes(tab) == [with_border(9)]
+}
+
+test "undoing an opening leaves another tab's work saved, even if that's the same as the print" {
+  set_time_limit(240s)
+  last_border = each("3", "0")
+  tab = open_with_work_in_hand()
+  open_kept(tab, 1)
+  remove_kept(tab, 2)
+  other = open_studio()
+  set_border(other, "5")
+  set_border(other, last_border)
+  other.close()
+  tab.click("Undo")
+  expect border_shown(tab) == "9" and kept_codes(tab) == [with_border(9)]
+  expect border_shown(open_studio()) == last_border
+}
+
+test "if opening a print can't keep the saved design, she's told, and it stays saved" {
+  set_time_limit(120s)
+  tab = open_with_work_in_hand()
+  tab.set_storage_full(true)
+  open_kept(tab, 1)
+  expect tab.has_text(css(".toast"), "Your earlier design wasn't kept") and border_shown(tab) == "0"
+  tab.click("Copy its link")
+  let_it_grow()
+  expect tab.copied() is some(link) and link.ends_with("/?print={with_border(9)}")
+  expect border_shown(open_studio()) == "9"
+}
+
 // The ticket's rules, for designs that are each known by their Bank dial.
 type Model { saved: Int? = none, kept: List<Int> = [] }
 
@@ -120,10 +197,7 @@ fn OpenTab.do(edit self, deed: Deed, number: Size, edit model: Model) {
     }
     :remove => if not model.kept.is_empty() {
       index = number % model.kept.size
-      @tab.click("Kept prints")
-      @tab.click("Remove print {index + 1}")
-      @tab.click("Remove")
-      @tab.click("Close")
+      remove_kept(@tab, index + 1)
       _ = model.kept.remove(index)
     }
   }
