@@ -259,7 +259,7 @@ test "going back from a link, saving the print and looking at the sheets keep no
 }
 
 // People's browsers hold these keys and texts, so they have to go on being read.
-fn store_print(tab: BrowserTab, code: Str, turn: Int, at: Str) {
+pub fn store_print(tab: BrowserTab, code: Str, turn: Int, at: Str) {
   tab.store(:unsent, "kept/{code}", "\{\"turn\":{turn},\"at\":\"{at}\"}", is_heard: false)
 }
 

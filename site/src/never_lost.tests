@@ -2,17 +2,18 @@
 //
 // It doesn't say just when a design is saved or kept, which the model in kept.tests does.
 import random
-import test_tabs { BrowserTab, open_tab }
+import test_tabs { BrowserTab, css, open_tab }
+import ./kept { store_print }
 import ./rules/border { Border }
 import ./ui/block_choice { enter }
 import ./visits { border_shown, with_border }
 
 with test_tabs
 
-type Deed = follow_link | reload | new_tab | set_border | undo | redo
+type Deed = follow_link | reload | new_tab | set_border | open_print | undo | redo
 
 // What made a step that Undo can take back. The steps that a tab opens with are visits.
-type Cause = an_edit | a_visit
+type Cause = an_edit | an_opening | a_visit
 
 type OpenTab { tab: BrowserTab, done: List<Cause> = [], undone: List<Cause> = [] }
 
@@ -49,6 +50,14 @@ fn OpenTab.do(edit self, deed: Deed, border: Border) -> Cause? {
       @undone.clear()
       return :an_edit
     }
+    :open_print => if @shown() != with_border(border) {
+      store_print(@tab, with_border(border), 0, "2027-02-01T12:00:00Z")
+      @tab.click("Kept prints")
+      @tab.click(css("[data-code='{with_border(border)}']"))
+      @done.push(:an_opening)
+      @undone.clear()
+      return :an_opening
+    }
     :undo => if @tab.is_enabled("Undo") {
       @tab.click("Undo")
       @undone.push(@done.pop() else :a_visit)
@@ -66,7 +75,10 @@ fn OpenTab.do(edit self, deed: Deed, border: Border) -> Cause? {
 
 // Loading a page is slow, so only every eighth deed does that.
 const loads: List<Deed> = [:follow_link, :follow_link, :reload, :new_tab]
-const presses: List<Deed> = [:set_border, :undo, :undo, :redo, :redo]
+
+const presses: List<Deed> = [
+  :set_border, :set_border, :open_print, :undo, :undo, :undo, :redo, :redo,
+]
 
 test "only an edit to the saved design gives it up, and the one edited last is never lost" {
   set_time_limit(240s)
@@ -78,18 +90,21 @@ test "only an edit to the saved design gives it up, and the one edited last is n
     (shown, saved, listed) = (used.shown(), used.saved(), used.listed())
 
     // There are few borders, so that the same designs come back.
-    cause = used.do(deeds[rng.below(deeds.size)], Border(rng.below(8)))
+    deed = deeds[rng.below(deeds.size)]
+    cause = used.do(deed, Border(rng.below(8)))
     if cause == :an_edit { edited = used.shown() }
     if edited is some(code) { expect used.still_has(code) }
-    if cause == :an_edit and saved == shown {
-      expect used.listed() == listed
-    } else if saved is some(code) {
-      expect used.still_has(code)
-    }
+    undoes_opening = deed == :undo and cause == :an_opening
+    edits_saved = cause == :an_edit and saved == shown
+    if undoes_opening or edits_saved { expect used.listed() == listed }
 
-    // Otherwise every design would soon be listed, and none could be lost.
+    // The print that was opened may have been removed since.
+    may_go = edits_saved or (undoes_opening and saved == shown and not listed.has("kept/{shown}"))
+    if saved is some(code) and not may_go { expect used.still_has(code) }
+
+    // She removes prints, or every design would soon be listed, and none could be lost.
     for key in used.listed() {
-      if key != "kept/{edited else ""}" { used.tab.store(:unsent, key, none) }
+      if key != "kept/{edited else ""}" and rng.below(2) == 0 { used.tab.store(:unsent, key, none) }
     }
   }
 }
