@@ -48,14 +48,15 @@ Every finished landscape is proved to keep the first three at its gouge's width,
 
 **The border is part of the design,** in links, the saved design and Kept prints. Each change is one step for Undo, and Regrow, Surprise me and a change of block keep it. A link that's cut short, or whose border is out of range, gets the usual warning.
 
-**The design that you edited last is still saved or in Kept prints,** whatever you do with links, tabs, Kept prints, Undo and Redo, unless you undid that edit or removed the print. The saved design is given up only by an edit to it, or by Undo or Redo of an edit, and those keep nothing. Going over to a link's design or another tab's isn't an edit, even by Undo or Redo, and leaves the saved design saved.
+**The design that you edited last is still saved or in Kept prints,** whatever you do with links, tabs, Kept prints, Undo and Redo, unless you undid that edit or removed the print. The saved design is given up only by an edit to it, or by Undo or Redo of an edit, and those keep nothing. Going over to a link's design or another tab's isn't an edit, even by Undo or Redo, and leaves the saved design saved. Opening a print isn't one either, and keeps the saved design that it replaces. It's proved that the table which decides this gives up an unlisted design only for an edit to it, or for undoing the opening of a print that you've since removed, that it always saves an edit, and that it keeps a design only as the list below says. That the page gives the table the right facts, and does as it says, is only tested.
 
 **A kept print opens with the same guides and inks until you remove it,** whatever you do in any tab. The list outlasts the visit, and all tabs share it. A design goes on it only:
 
 - when you save one of its guides, or print its sheets by either route;
-- when it's the saved design, and you edit a different one, or undo or redo an edit to that.
+- when it's the saved design, and you edit a different one, or undo or redo an edit to that;
+- when it's the saved design, it isn't listed, and you open a print.
 
-The latest is first, and one that's kept again moves to the front. Each has a small picture and the day when it was last kept. Opening one is a change, which Undo takes back, and removing one asks first. If the browser can't store the list, the page says that the design wasn't kept, and offers its link. It's proved that storing or removing a print touches only the entry under that print's link, that storing never deletes, and that sorting the list puts the latest first and drops none. That a design gets kept, that different designs have different links, and that a kept print opens as it was, are only tested.
+The latest is first, and one that's kept again moves to the front. Each has a small picture and the day when it was last kept. Opening one makes it the saved design, and never reorders the list. Undo takes that back, and adds nothing to the list. Removing one asks first. If the browser can't store the list, the page says that the design wasn't kept, and offers its link, and a print that you're opening doesn't become the saved design. It's proved that storing or removing a print touches only the entry under that print's link, that storing never deletes, and that sorting the list puts the latest first and drops none. That a design gets kept, that different designs have different links, and that a kept print opens as it was, are only tested.
 
 **Every guide on paper at 100%, whole or joined at its marks, is the block's real size, mirrored, and of the finished design on show.** From any step, the browser's own Print gives the same sheets as "Print all five guides", and they fit both A4 and Letter. While the landscape is a draft or still growing, it gives only a line that says to wait, and keeps nothing. A saved guide or print is a PNG with six pixels to the millimeter, which it records.
 
@@ -95,7 +96,7 @@ They don't rule out a panic, and they say nothing of the landscape's shapes, the
 - **The tool** also sets how far apart the gouge marks are. There are six pixels to the millimeter, except for the coarse drafts that show while a dial is held, which can't be saved.
 - **Other blocks.** Shapes scale with the block, alike across and down. A wide block takes in more of the shore, and a tall one stands its ranges one above another. A link begins with its size, as in `150x100_`, unless that's 200 × 150. Any border comes next, as in `border4_`.
 - **Sheets.** All of a design's sheets are the same way round, and on their side if either way would do. Parts meet in the middle of the block. Their marks are crosshairs just outside the guide, at each end of the line to trim along. A stage with nothing to print has no Print step.
-- **Keeping a design.** The saved design is the one that was edited last, and a new tab opens with it. A tab never follows another's changes, even when it's reloaded, though Undo then shows the newer design. A link holds a whole design, and the cover sheet has it too. Opening a link leaves your saved design alone until you edit the link's, and then yours goes to Kept prints.
+- **Keeping a design.** The saved design is the one that was edited last, or opened from Kept prints, and a new tab opens with it. A tab never follows another's changes, even when it's reloaded, though Undo then shows the newer design. A link holds a whole design, and the cover sheet has it too. Opening a link leaves your saved design alone until you edit the link's, and then yours goes to Kept prints.
 
 ## The code
 

@@ -9,10 +9,14 @@ import ./moves { Move }
 
 live saved_code = storage.slot<Text>("design", "")
 
+// Each save, in any tab, takes the next turn.
+live saved_turn = storage.slot<Int>("design-turn", 0, shows_notice: false)
+var own_turn: Int? = none
+
 // This is written before she has changed anything, when a notice of failure would only puzzle her.
 live tab_code = storage.slot<Text>("tab-design", "", area: :session, shows_notice: false)
 
-// The design that was edited last, in any tab.
+// The design that was edited last, or opened from Kept prints, in any tab.
 pub fn saved() -> Design? { design.from_code(@saved_code.value) }
 
 // The design that this tab had before it was reloaded.
@@ -24,17 +28,33 @@ pub fn hold(chosen: Design) { @tab_code.set(chosen.code()) }
 pub fn follow(move: Move, from: Design, to: Design) {
   // A tab that has been asleep hasn't heard what the others have saved.
   @saved_code.read_again()
-  earlier = saved()
-  fate = moves.fate(move, earlier == from)
-  if fate == :kept_and_replaced and earlier is some(replaced) and replaced != to {
-    kept.keep(replaced, subject: "Your earlier design")
-  }
-
-  if fate != :stays_saved { @saved_code.set(to.code()) }
+  @saved_turn.read_again()
+  if make_way(move, from, to) { save(to) }
   hold(to)
 
   // Otherwise a reload would go back to the link's design.
   if router.query("print") is not none { router.replace("?") }
+}
+
+// Keeps the saved design if the move calls for that, and says whether it may then be replaced.
+fn make_way(move: Move, from: Design, to: Design) -> Bool {
+  earlier = saved() else return move != :going_over
+  match moves.fate(move, earlier == from, kept.has(earlier), @own_turn == @saved_turn.value) {
+    :stays_saved => false
+    :replaced => true
+
+    // If there's no room for both, only an edit is worth more than the saved design.
+    :kept_and_replaced => {
+      earlier == to or kept.keep(earlier, subject: "Your earlier design") or move == :editing
+    }
+  }
+}
+
+fn save(chosen: Design) {
+  turn = @saved_turn.value + 1
+  @saved_code.set(chosen.code())
+  @saved_turn.set(turn)
+  @own_turn = turn
 }
 
 // The design in the link that opened the page, if it has one.

@@ -33,9 +33,14 @@ fn stored_at(key: Str) -> KeptPrint? {
 
 fn key_of(chosen: Design) -> Text { key_prefix + chosen.code() }
 
-pub fn keep(chosen: Design, subject: Str = "This design") {
-  if not store(chosen) { warn_not_kept(chosen, subject) }
+pub fn has(chosen: Design) -> Bool { stored_at(key_of(chosen)) is not none }
+
+// Returns false, having warned her, if the design couldn't be stored.
+pub fn keep(chosen: Design, subject: Str = "This design") -> ignorable Bool {
+  is_stored = store(chosen)
+  if not is_stored { warn_not_kept(chosen, subject) }
   read_again()
+  is_stored
 }
 
 fn store(chosen: Design) -> Bool {

@@ -87,7 +87,9 @@ fn remove_kept(tab: BrowserTab, place: Int) {
 test "opening a print keeps the design that it replaces, and browsing changes no place or day" {
   set_time_limit(240s)
   tab = open_with_work_in_hand()
-  open_kept(tab, 1)
+  tab.click("Kept prints")
+  expect tab.has_text(css("dialog"), "keeps your latest design if you open one of these prints")
+  tab.click("Open print 1")
   tab.reload()
   expect border_shown(tab) == "0" and kept_codes(tab) == [9, 0].map(with_border)
 
@@ -153,6 +155,12 @@ fn Model.change(edit self, from: Int, to: Int) {
   @saved = to
 }
 
+fn Model.open(edit self, from: Int, to: Int) {
+  if from == to { return }
+  if @saved is some(saved) and not @kept.has(saved) { @keep(saved) }
+  @saved = to
+}
+
 type Deed = turn | turn_and_undo | follow_link | reload | new_tab | save | print | open | remove
 type OpenTab { tab: BrowserTab, bank: Int }
 
@@ -192,7 +200,7 @@ fn OpenTab.do(edit self, deed: Deed, number: Size, edit model: Model) {
       index = number % model.kept.size
       opened = model.kept[index]
       open_kept(@tab, index + 1)
-      model.change(@bank, opened)
+      model.open(@bank, opened)
       @bank = opened
     }
     :remove => if not model.kept.is_empty() {

@@ -81,11 +81,13 @@ fn open() {
 }
 
 // Ends a gesture, which becomes one step for Undo.
-pub fn settle() {
+pub fn settle() { add_step(:editing) }
+
+fn add_step(move: Move) {
   if @current == @settled.design { return }
   @history.record(@settled)
-  keeping.follow(:editing, @settled.design, @current)
-  @settled = Stop { design: @current, move: :editing }
+  keeping.follow(move, @settled.design, @current)
+  @settled = Stop { design: @current, move }
 }
 
 fn change(make_change: fn(edit Design)) {
@@ -98,8 +100,8 @@ fn change(make_change: fn(edit Design)) {
 
 pub fn step_back() {
   settle()
-  undone = @settled.move
-  if @history.undo(edit @settled) { show_settled(undone) }
+  move = @settled.move.undone()
+  if @history.undo(edit @settled) { show_settled(move) }
 }
 
 pub fn step_forward() {
@@ -117,7 +119,11 @@ pub fn turn(dial: Dial, to: Percent) { dials.setting(edit @current.scene, dial) 
 
 pub fn mix(pot: Int, ink: Rgb) { @current.pots[pot] = ink }
 
-pub fn switch_to(chosen: Design) { change(it => it = chosen) }
+pub fn switch_to(chosen: Design, move: Move) {
+  settle()
+  @current = chosen
+  add_step(move)
+}
 
 pub fn choose_inks(set: InkSet) { change(it => it.pots = set.pots()) }
 

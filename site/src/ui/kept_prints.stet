@@ -32,7 +32,8 @@ pub view KeptPrints(on.close) {
     </header>
     <p class="muted">
       "This browser keeps a design when you save or print its guides. It also keeps your latest "
-      "design if you go on to change a different one, from a link or in another tab."
+      "design if you open one of these prints, or edit a different design, from a link or in "
+      "another tab."
     </p>
     if kept.prints.is_empty() { <p class="empty">"Nothing is kept yet."</p> }
     <ul tabindex="-1">
@@ -45,7 +46,7 @@ pub view KeptPrints(on.close) {
 
 view Row(print: KeptPrint, place: Int, on.open) {
   fn open() {
-    studio.switch_to(print.design)
+    studio.switch_to(print.design, :opening)
     on.open()
   }
 
