@@ -29,7 +29,12 @@ class Tab:
         self.session, self.unread = {}, b""
 
     def call(self, method, **params):
-        request = {"id": 1, "method": method, "params": params, **self.session}
+        return self.send({"id": 1, "method": method, "params": params, **self.session})
+
+    def call_browser(self, method, **params):
+        return self.send({"id": 1, "method": method, "params": params})
+
+    def send(self, request):
         self.process.stdin.write(json.dumps(request).encode() + b"\0")
         self.process.stdin.flush()
         while True:
