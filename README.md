@@ -67,6 +67,8 @@ The latest is first, and one that's kept again moves to the front. Each has a sm
 - neighbors have two marks at the same places of the block, on their edges and at least 75 mm apart;
 - a part's image has just the pixels of its place in the guide.
 
+**A picture is never left blank,** on the screen or on paper. If the browser restarts its graphics, every picture comes back by itself, and the sheets print as before.
+
 **Different inks have different names.** An ink from the shelf, which includes White, has its own. Any other is named for the nearest and ends with its color code, as in "Ash gray mix #bbbbbb".
 
 ### Limits
@@ -85,6 +87,7 @@ They don't rule out a panic, and they say nothing of the landscape's shapes, the
 - **Slivers.** A slow, plain model checks the order of joining on small random pictures, with each real tool. It also looks for leftover slivers and lost wide shapes in ten full-size landscapes, and for leftover slivers on the four extreme blocks and in eight more with borders. The proofs' own meaning of "sliver" is in rules/wideness.stet and rules/sliver_rule.stet.
 - **The sheets.** For one link, test/printed_sheets.py prints the built site to a PDF on A4 and on Letter. It checks that each guide is 200 × 150 mm and isn't flipped, that every pixel matches the fingerprint and the canvas on the screen, and that following the guides gives the picture on the cover. Every step and dialog has to print the same pictures, and a draft none. A second link, with the longest names of inks, has to fit six sheets.
 - **The parts.** test/printed_parts.py prints an A4 block and the largest one, on both papers and by both routes. It counts the sheets, joins each stage's parts by where their marks are in the PDF, and compares every pixel with the saved guide. Sizes and marks have to be right to a hundredth of a millimeter. slow/every_layout.py does the same for 21 more blocks, on each side of every limit, and for five with borders. test/printed_border.py does it for A4 with a 10 mm border, which has to be on the four edges and not along the join.
+- **A restart of the graphics.** test/graphics_restart.py forces one in Compose, Carve, Kept prints and an A4 block's sheets, and compares every canvas and every sheet with what it was.
 - **Kept prints.** Two tabs are checked against a model of the rules, through shuffled changes, links, reloads, saving, printing, opening and removing.
 - **The rest.** Page tests read back the figures, and some points of the preview and the thumbnails. They also check that each of several tabs keeps its own design, and that nothing lies over a guide. test/high_contrast.py checks the colors of the inks and the legend in high contrast.
 

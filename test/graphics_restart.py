@@ -74,3 +74,10 @@ with open_site(f"/?print=297x210_{DESIGN}") as tab:
     # The browser takes a while to give a canvas back, and she may print before it has.
     restart_graphics(tab)
     assert printed(tab) == sheets, "the sheets differ just after a restart"
+
+    # A hidden tab isn't told of the restart.
+    tab.call_browser("Target.createTarget", url="about:blank")
+    tab.wait_for("document.hidden")
+    tab.call_browser("Browser.crashGpuProcess")
+    tab.wait_for("document.querySelector('canvas').getContext('2d').isContextLost()")
+    assert printed(tab) == sheets, "the sheets differ in a hidden tab"

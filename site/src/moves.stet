@@ -4,7 +4,9 @@
 pub type Move = editing | going_over | opening | undoing_opening
 
 // Undo of an edit is editing too. Redo is always the move itself.
-pub fn Move.undone(self) -> Move { if self == :opening { :undoing_opening } else { self } }
+pub fn Move.undone(self) -> Move {
+  if self == :opening { :undoing_opening } else { self }
+}
 
 pub type Fate = stays_saved | replaced | kept_and_replaced
 

@@ -7,6 +7,18 @@ import ../png_scale
 pub view Canvas(image: Image, label: Str) {
   var surface: HTMLCanvasElement? = none
 
+  // A restart of the browser's graphics wipes the canvas. It can't be painted until the browser
+  // gives it back, and she may print before then, so each loss gets a new one.
+  var losses = 0
+
+  fn adopt(element: HTMLCanvasElement) {
+    @surface = element
+    element.on_contextlost(_ => @losses += 1)
+
+    // The page isn't told of a loss until its next frame, which a hidden tab doesn't get.
+    window.on_beforeprint(_ => if is_lost(element) { @losses += 1 })
+  }
+
   task repaint {
     restart on image, @surface
 
@@ -14,15 +26,23 @@ pub view Canvas(image: Image, label: Str) {
   }
 
   <canvas
+    key={@losses}
     role="img"
     aria-label={label}
     style.--shape={shape(image.width, image.height)}
-    on.mount={@surface = element}
+    on.mount={adopt(element)}
   ></canvas>
 }
 
 // The style sheets size every picture by this.
 pub fn shape(width: Int, height: Int) -> F64 { F64(width) / F64(height) }
+
+fn is_lost(surface: HTMLCanvasElement) -> Bool {
+  pen = surface.get_context("2d") else return false
+
+  // A browser that can't be asked doesn't tell of losses either.
+  pen.is_context_lost() catch _ { false }
+}
 
 fn put(image: Image, surface: HTMLCanvasElement) {
   surface.width = image.width
