@@ -18,12 +18,16 @@ class Tab:
     """A tab in a Chromium of its own, which is driven over the DevTools pipe."""
 
     def __init__(self, chromium, profile):
+        self.chromium, self.profile = chromium, profile
+        self.start()
+
+    def start(self):
         flags = ["--headless", "--remote-debugging-pipe", "--disable-background-networking"]
         if os.geteuid() == 0:
             flags.append("--no-sandbox")  # Chromium has no sandbox for root.
         self.process = subprocess.Popen(
-            ["sh", "-c", 'exec "$@" 3<&0 4>&1 >/dev/null 2>&1', "sh", chromium, *flags,
-             f"--user-data-dir={profile}"],
+            ["sh", "-c", 'exec "$@" 3<&0 4>&1 >/dev/null 2>&1', "sh", self.chromium, *flags,
+             f"--user-data-dir={self.profile}"],
             stdin=subprocess.PIPE, stdout=subprocess.PIPE,
         )
         self.session, self.unread = {}, b""
@@ -76,6 +80,13 @@ class Tab:
     def print_to_pdf(self, width, height):
         paper = {"paperWidth": width, "paperHeight": height, "preferCSSPageSize": True}
         return base64.b64decode(self.call("Page.printToPDF", **paper)["data"])
+
+    def kill(self):
+        """Ends all of this Chromium's processes, with no chance to write anything."""
+        for process in self.call_browser("SystemInfo.getProcessInfo")["processInfo"]:
+            with contextlib.suppress(ProcessLookupError):
+                os.kill(process["id"], signal.SIGKILL)
+        self.process.wait()
 
     def close(self):
         self.process.terminate()
