@@ -50,6 +50,8 @@ Every finished landscape is proved to keep the first three at its gouge's width,
 
 **The design that you edited last is still saved or in Kept prints,** whatever you do with links, tabs, Kept prints, Undo and Redo, unless you undid that edit or removed the print. The saved design is given up only by an edit to it, or by Undo or Redo of an edit, and those keep nothing. Going over to a link's design or another tab's isn't an edit, even by Undo or Redo, and leaves the saved design saved. Opening a print isn't one either, and keeps the saved design that it replaces. It's proved that the table which decides this gives up an unlisted design only for an edit to it, or for undoing the opening of a print that you've since removed, that it always saves an edit, and that it keeps a design only as the list below says. That the page gives the table the right facts, and does as it says, is only tested.
 
+**A change that's 3 seconds old outlasts a crash of the browser.** A new tab reopens with it. A tab that the browser restores with an earlier design, or one that opens a link, says that a later design has been found, and offers it. A change counts from when you let go of the dial, close the color picker or enter the number.
+
 **A kept print opens with the same guides and inks until you remove it,** whatever you do in any tab. The list outlasts the visit, and all tabs share it. A design goes on it only:
 
 - when you save one of its guides, or print its sheets by either route;
@@ -88,6 +90,7 @@ They don't rule out a panic, and they say nothing of the landscape's shapes, the
 - **The sheets.** For one link, test/printed_sheets.py prints the built site to a PDF on A4 and on Letter. It checks that each guide is 200 × 150 mm and isn't flipped, that every pixel matches the fingerprint and the canvas on the screen, and that following the guides gives the picture on the cover. Every step and dialog has to print the same pictures, and a draft none. A second link, with the longest names of inks, has to fit six sheets.
 - **The parts.** test/printed_parts.py prints an A4 block and the largest one, on both papers and by both routes. It counts the sheets, joins each stage's parts by where their marks are in the PDF, and compares every pixel with the saved guide. Sizes and marks have to be right to a hundredth of a millimeter. slow/every_layout.py does the same for 21 more blocks, on each side of every limit, and for five with borders. test/printed_border.py does it for A4 with a 10 mm border, which has to be on the four edges and not along the join.
 - **A restart of the graphics.** test/graphics_restart.py forces one in Compose, Carve, Kept prints and an A4 block's sheets, and compares every canvas and every sheet with what it was.
+- **A crash.** test/browser_crash.py kills Chromium 3 seconds after a change, and reopens the page. Restored tabs and links are tried only in an acted crash.
 - **Kept prints.** Two tabs are checked against a model of the rules, through shuffled changes, links, reloads, saving, printing, opening and removing.
 - **The rest.** Page tests read back the figures, and some points of the preview and the thumbnails. They also check that each of several tabs keeps its own design, and that nothing lies over a guide. test/high_contrast.py checks the colors of the inks and the legend in high contrast.
 

@@ -1,8 +1,8 @@
 // Acts out a crash of the browser. test/browser_crash.py has a real one.
 import random
-import test_tabs { BrowserTab, TabStorageArea, css, open_blank_tab, open_tab, wait }
+import test_tabs { BrowserTab, TabStorageArea, css, open_tab }
 import ./ui/block_choice { enter }
-import ./visits { border_shown, with_border }
+import ./visits { border_shown, kept_codes, with_border }
 
 with test_tabs
 
@@ -14,21 +14,23 @@ fn entries(tab: BrowserTab, areas: [TabStorageArea]) -> List<Entry> {
   })
 }
 
-fn put_back(tab: BrowserTab, lost: [Entry]) {
-  for entry in lost { tab.store(entry.area, entry.key, entry.value) }
-}
-
 fn set_border(tab: BrowserTab, border: Int) { enter(tab, "Border, in millimeters", "{border}") }
 
 type Reopening = new_tab | restored_tab | link
 
 // The page opens with what was on disk. Only `:unsent` is brought up to date, a moment later.
 fn reopen(how: Reopening, on_disk: [Entry], crashed: BrowserTab) -> BrowserTab {
-  unsent = entries(crashed, [:unsent])
-  tab = open_blank_tab(browser: "restarted")
-  put_back(tab, on_disk.filter(entry => entry.area != :session or how == :restored_tab))
+  tab = open_tab("/", browser: "restarted")
+  for entry in on_disk {
+    tab.store(entry.area, entry.key, entry.value, is_heard: false)
+  }
+
+  if how != :restored_tab {
+    for key in tab.stored_keys(:session) { tab.store(:session, key, none, is_heard: false) }
+  }
+
   tab.visit(if how == :link { "/?print={with_border(10)}" } else { "/" })
-  put_back(tab, unsent)
+  for entry in entries(crashed, [:unsent]) { tab.store(:unsent, entry.key, entry.value) }
   tab
 }
 
@@ -50,4 +52,36 @@ test "whichever changes a crash takes, the page reopens with the last one, or of
   expect border_shown(open_tab("/", browser: "restarted")) == latest
   if how != :new_tab { tab.click("Open it") }
   expect border_shown(tab) == latest
+}
+
+test "a recovered design that she doesn't open is kept when she edits the earlier one" {
+  set_time_limit(120s)
+  crashed = open_tab("/")
+  set_border(crashed, 4)
+  on_disk = entries(crashed, [:local, :unsent, :session])
+  set_border(crashed, 7)
+  tab = reopen(:restored_tab, on_disk, crashed)
+  expect tab.has_text(css(".toast"), "A later design has been found") and border_shown(tab) == "4"
+  tab.click("Dismiss")
+  set_border(tab, 5)
+  expect kept_codes(tab) == [with_border(7)]
+  expect border_shown(open_tab("/", browser: "restarted")) == "5"
+}
+
+test "another tab's save isn't taken for a recovery, even if only its backup is heard of" {
+  (tab, other) = (open_tab("/"), open_tab("/", browser: "other"))
+  set_border(other, 7)
+  for entry in entries(other, [:local, :unsent]) {
+    tab.store(entry.area, entry.key, entry.value, is_heard: entry.area == :unsent)
+  }
+
+  expect border_shown(tab) == "0" and tab.count(css(".toast")) == 0
+}
+
+// That page wrote no turn and no backup, and one of its tabs may still be open.
+test "a design that was saved by the page from before there were backups still opens" {
+  tab = open_tab("/")
+  if each(false, true) { set_border(tab, 4) }
+  tab.store(:local, "design", "\"{with_border(7)}\"")
+  expect border_shown(open_tab("/")) == "7"
 }

@@ -1,5 +1,6 @@
 // Keeps the design between visits, and in links.
 import browser
+import json { Json }
 import router
 import storage
 import widgets/toasts
@@ -13,11 +14,37 @@ live saved_code = storage.slot<Text>("design", "")
 live saved_turn = storage.slot<Int>("design-turn", 0, shows_notice: false)
 var own_turn: Int? = none
 
+// A crash can take the last saves from those two slots. It takes this copy too, but Stet puts that
+// back a moment after the page reopens, and it's then the saved design until the next save.
+data Backup { turn: Int = 0, code: Text = "" }
+Backup is Json
+
+live backup = storage.slot("design-backup", Backup {}, area: :unsent, shows_notice: false)
+pub live is_recovered = @backup.value.turn > @saved_turn.value
+live last_turn = max(@backup.value.turn, @saved_turn.value)
+
 // This is written before she has changed anything, when a notice of failure would only puzzle her.
 live tab_code = storage.slot<Text>("tab-design", "", area: :session, shows_notice: false)
 
 // The design that was edited last, or opened from Kept prints, in any tab.
-pub fn saved() -> Design? { design.from_code(@saved_code.value) }
+pub fn saved() -> Design? {
+  design.from_code(if @is_recovered { @backup.value.code } else { @saved_code.value })
+}
+
+// A tab that has been asleep hasn't heard what the others have saved. The backup is written last
+// and read first, so that a save which is under way doesn't look like a crash.
+fn read_again() {
+  @backup.read_again()
+  @saved_turn.read_again()
+  @saved_code.read_again()
+}
+
+pub fn wait_for_recovery() {
+  while not @is_recovered {
+    await until @is_recovered
+    read_again()
+  }
+}
 
 // The design that this tab had before it was reloaded.
 pub fn held() -> Design? { design.from_code(@tab_code.value) }
@@ -26,9 +53,7 @@ pub fn hold(chosen: Design) { @tab_code.set(chosen.code()) }
 
 // Stores what has to be stored when this tab moves from one design to another.
 pub fn follow(move: Move, from: Design, to: Design) {
-  // A tab that has been asleep hasn't heard what the others have saved.
-  @saved_code.read_again()
-  @saved_turn.read_again()
+  read_again()
   if make_way(move, from, to) { save(to) }
   hold(to)
 
@@ -39,7 +64,7 @@ pub fn follow(move: Move, from: Design, to: Design) {
 // Keeps the saved design if the move calls for that, and says whether it may then be replaced.
 fn make_way(move: Move, from: Design, to: Design) -> Bool {
   earlier = saved() else return move != :going_over
-  match moves.fate(move, earlier == from, kept.has(earlier), @own_turn == @saved_turn.value) {
+  match moves.fate(move, earlier == from, kept.has(earlier), @own_turn == @last_turn) {
     :stays_saved => false
     :replaced => true
 
@@ -51,9 +76,10 @@ fn make_way(move: Move, from: Design, to: Design) -> Bool {
 }
 
 fn save(chosen: Design) {
-  turn = @saved_turn.value + 1
-  @saved_code.set(chosen.code())
+  (turn, code) = (@last_turn + 1, chosen.code())
+  @saved_code.set(code)
   @saved_turn.set(turn)
+  @backup.set(Backup { turn, code })
   @own_turn = turn
 }
 

@@ -78,6 +78,23 @@ fn open() {
       toasts.show("This tab has kept its own design. Undo opens the one that was saved last.")
     }
   }
+
+  if not keeping.is_recovered { recover(@current, is_new_tab: held is none and linked is none) }
+}
+
+// After a crash, the page opens with an earlier design, and the saved one comes a moment later. A
+// tab that has a design of its own is only offered it, since that may be being carved from.
+action recover(opened_with: Design, is_new_tab: Bool) {
+  skip if running
+
+  await keeping.wait_for_recovery()
+  found = keeping.saved() else return
+  if found == @current { return }
+  is_unused = is_new_tab and @current == opened_with
+  offer = "A later design has been found, from before the browser closed."
+  if is_unused or await toasts.show_with_button(offer, "Open it", duration: 0s) {
+    switch_to(found, :going_over)
+  }
 }
 
 // Ends a gesture, which becomes one step for Undo.
