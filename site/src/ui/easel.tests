@@ -1,7 +1,7 @@
-import test_tabs { css, wait }
+import test_tabs { BrowserTab, css, wait }
 import ../landscape/scene { Scene }
-import ../rules/block { first_block }
-import ../visits { color_at, glance, let_it_grow, open_studio }
+import ../rules/block { Block, first_block }
+import ../visits { color_at, glance, let_it_grow, open_on, open_studio }
 
 with test_tabs
 
@@ -62,6 +62,31 @@ test "a guide can be enlarged, and stays so from one stage to the next" {
   tab.click("Next stage")
   wait(1s)
   expect tab.bounding_box(canvas).width.is_near(2.0 * whole, 1.0)
+}
+
+// Drags the guide as far as it goes. `right` and `down` are -1, 0 or 1.
+fn drag_guide(tab: BrowserTab, right: F64, down: F64) {
+  frame = tab.bounding_box("Carving guide")
+  (x, y) = (frame.width / 2.0, frame.height / 2.0)
+  for _ in 0..5 {
+    tab.point_at("Carving guide", x - 0.8 * right * x, y - 0.8 * down * y)
+    tab.pointer_down()
+    tab.point_at("Carving guide", x, y)
+    tab.point_at("Carving guide", x + 0.8 * right * x, y + 0.8 * down * y)
+    tab.pointer_up()
+  }
+
+  wait(1s)
+}
+
+test "a narrow guide that's zoomed in stops at its own edge when it's dragged" {
+  set_time_limit(120s)
+  tab = open_on(Block { width: 75, height: 320 })
+  tab.click("Carve")
+  tab.click("Zoom in")
+  tab.click("Zoom in")
+  drag_guide(tab, 1.0, 0.0)
+  expect tab.bounding_box(css(".easel canvas")).x.is_near(tab.bounding_box("Carving guide").x, 1.0)
 }
 
 test "the zoom buttons hide none of a guide" {
