@@ -89,6 +89,33 @@ test "a narrow guide that's zoomed in stops at its own edge when it's dragged" {
   expect tab.bounding_box(css(".easel canvas")).x.is_near(tab.bounding_box("Carving guide").x, 1.0)
 }
 
+// Where a guide of this length should start in its frame, once it has been dragged this way.
+fn resting_place(guide: F64, frame: F64, way: F64) -> F64 {
+  if guide <= frame { (frame - guide) / 2.0 } else if way > 0.0 { 0.0 } else { frame - guide }
+}
+
+test "on any block, a zoomed guide drags just to each corner, and is in the middle where it fits" {
+  set_time_limit(240s)
+  (width, height) = each((75, 320), (320, 75), (210, 297), (200, 150), (75, 75), (120, 260))
+  tab = open_on(Block { width, height })
+  tab.click("Carve")
+
+  // It's zoomed in halfway and then fully. The last two windows are a phone's, either way round.
+  for (button, across, high) in [
+    ("Zoom in", 1280, 800), ("Zoom in", 1280, 800), ("Next stage", 390, 800),
+    ("Zoom out", 800, 390),
+  ] {
+    tab.resize(across, high)
+    tab.click(button)
+    for (right, down) in [(1.0, 1.0), (-1.0, 1.0), (-1.0, -1.0), (1.0, -1.0)] {
+      drag_guide(tab, right, down)
+      (guide, frame) = (tab.bounding_box(css(".easel canvas")), tab.bounding_box("Carving guide"))
+      expect (guide.x - frame.x).is_near(resting_place(guide.width, frame.width, right), 1.0)
+      expect (guide.y - frame.y).is_near(resting_place(guide.height, frame.height, down), 1.0)
+    }
+  }
+}
+
 test "the zoom buttons hide none of a guide" {
   tab = open_studio()
   tab.click("Stage 5: Indigo")
