@@ -71,6 +71,8 @@ The latest is first, and one that's kept again moves to the front. Each has a sm
 
 **A picture is never left blank,** on the screen or on paper. If the browser restarts its graphics, every picture comes back by itself, and the sheets print as before.
 
+**A zoomed guide can't be dragged out of sight.** Across and down alike, dragging stops at the guide's own edge, and a guide that fits its frame stays in the middle.
+
 **Different inks have different names.** An ink from the shelf, which includes White, has its own. Any other is named for the nearest and ends with its color code, as in "Ash gray mix #bbbbbb".
 
 ### Limits

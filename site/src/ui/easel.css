@@ -9,6 +9,9 @@
 .paper { width: min(100%, var(--tallest) * var(--shape) + 6%); margin-inline: auto; }
 .block { padding-bottom: 0.25rem; border-radius: 0.4rem; background: #5b4636; }
 
+/* Dragging stops at this box's edges, so it mustn't be any wider than the guide. */
+.block :global(.zoomable-fit) { max-width: min(100%, var(--tallest) * var(--shape)); }
+
 /* The buttons go below the guide, since in its corner they would hide cuts. */
 .block :global(.zoomable-buttons) { position: static; justify-content: end; margin-top: 0.25rem; }
 

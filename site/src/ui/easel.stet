@@ -86,7 +86,7 @@ view Caption(grown: Landscape) {
 
 pub view Guide(plan: Plan, stage: Stage) {
   <figure class="easel">
-    <div class="stand mount block">
+    <div class="stand mount block" style.--shape={canvas.shape(plan.width, plan.height)}>
       <Zoomable label="Carving guide" most={4.0}><GuideCanvas plan={plan} stage={stage}/></Zoomable>
     </div>
     <figcaption>
