@@ -116,6 +116,23 @@ test "on any block, a zoomed guide drags just to each corner, and is in the midd
   }
 }
 
+test "a zoomed guide goes to the middle when another window or block leaves room for it" {
+  set_time_limit(120s)
+  is_resized = each(true, false)
+  tab = open_on(Block { width: 75, height: 320 })
+  if is_resized { tab.resize(390, 1600) } else { tab.click("Turn the block") }
+  let_it_grow()
+  tab.click("Carve")
+  tab.click("Zoom in")
+  if is_resized { tab.click("Zoom in") }
+  drag_guide(tab, 1.0, 1.0)
+  if is_resized { tab.resize(1280, 500) } else { tab.click("Undo") }
+  wait(1s)
+  (guide, frame) = (tab.bounding_box(css(".easel canvas")), tab.bounding_box("Carving guide"))
+  expect guide.width < frame.width
+  expect (guide.x - frame.x).is_near((frame.width - guide.width) / 2.0, 1.0)
+}
+
 test "the zoom buttons hide none of a guide" {
   tab = open_studio()
   tab.click("Stage 5: Indigo")
