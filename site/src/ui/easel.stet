@@ -1,6 +1,9 @@
 // The large picture.
+import browser
 import icons { Icon }
+import extra/gestures { Motion }
 import extra/zoomable { Zoomable }
+import extra/zoomable/zoom { Extent, Zoom }
 import ../ink_notes
 import ../landscape/landscape { Landscape }
 import ../pictures
@@ -84,10 +87,29 @@ view Caption(grown: Landscape) {
   }
 }
 
+const most_zoom = 4.0
+
 pub view Guide(plan: Plan, stage: Stage) {
-  <figure class="easel">
+  var view_of_guide = Zoom.new()
+
+  // The frame checks the guide's edges only in a gesture, so each change of size is an empty one.
+  fn keep_in_frame(easel: HTMLElement) {
+    (frame, guide) = (easel.element(".zoomable-frame"), easel.element(".zoomable-fit"))
+    observer = ResizeObserver(_ => {
+      (outer, inner) = (frame.get_bounding_client_rect(), guide.get_bounding_client_rect())
+      (across, down) = (Extent(outer.width, inner.width), Extent(outer.height, inner.height))
+      @view_of_guide.follow(Motion { x: 0.0, y: 0.0 }, across, down, most_zoom)
+    })
+
+    observer.observe(frame)
+    observer.observe(guide)
+  }
+
+  <figure class="easel" on.mount={keep_in_frame(element)}>
     <div class="stand mount block" style.--shape={canvas.shape(plan.width, plan.height)}>
-      <Zoomable label="Carving guide" most={4.0}><GuideCanvas plan={plan} stage={stage}/></Zoomable>
+      <Zoomable label="Carving guide" zoom={edit @view_of_guide} most={most_zoom}>
+        <GuideCanvas plan={plan} stage={stage}/>
+      </Zoomable>
     </div>
     <figcaption>
       <Legend/>
