@@ -81,6 +81,7 @@ The latest is first, and one that's kept again moves to the front. Each has a sm
 - **A wide gouge on a small block** leaves little of the landscape. At 3 mm on 75 × 75, the trees run together.
 - **The largest block is heavy.** At 320 × 320 on a desktop, a landscape takes about 1.5 s to grow, and its sheets about 4 s to draw. Printing them takes the tab to nearly 2 GB, which may be too much for a phone. At 200 × 150, those are 0.5 s, 0.8 s and 0.7 GB.
 - **Links have no check digits,** so a mistyped digit can give a slightly different landscape with no warning. The cover says to compare the picture with its own after typing the link.
+- **An address that's cut before the end of "?print"** isn't a link to a print, so it opens like the plain address, with no warning.
 - **Kept prints are in one browser,** and go if its data for the site is cleared. Chromium has room for about 28,000. A browser doesn't say whether printing was canceled, so the design is kept as soon as printing begins.
 
 ### Where the proofs stop
@@ -93,8 +94,8 @@ They don't rule out a panic, and they say nothing of the landscape's shapes, the
 - **The parts.** test/printed_parts.py prints an A4 block and the largest one, on both papers and by both routes. It counts the sheets, joins each stage's parts by where their marks are in the PDF, and compares every pixel with the saved guide. Sizes and marks have to be right to a hundredth of a millimeter. slow/every_layout.py does the same for 21 more blocks, on each side of every limit, and for five with borders. test/printed_border.py does it for A4 with a 10 mm border, which has to be on the four edges and not along the join.
 - **A restart of the graphics.** test/graphics_restart.py forces one in Compose, Carve, Kept prints and an A4 block's sheets, and compares every canvas and every sheet with what it was.
 - **A crash.** test/browser_crash.py kills Chromium 3 seconds after a change, and reopens the page. Restored tabs and links are tried only in an acted crash.
-- **Kept prints.** Two tabs are checked against a model of the rules, through shuffled changes, links, reloads, saving, printing, opening and removing.
-- **The rest.** Page tests read back the figures, and some points of the preview and the thumbnails. They also check that each of several tabs keeps its own design, and that nothing lies over a guide. test/high_contrast.py checks the colors of the inks and the legend in high contrast.
+- **Kept prints.** Two tabs are checked against a model of the rules, through shuffled changes, links, reloads, saving, printing, opening and removing. Longer random visits, with Undo and Redo, look after every step for a design that has been lost.
+- **The rest.** Page tests read back the figures, and some points of the preview and the thumbnails. They also check that each of several tabs keeps its own design, that nothing lies over a guide, and that guides of six shapes drag just to their corners. test/high_contrast.py checks the colors of the inks and the legend in high contrast.
 
 ## What the brief left open
 
@@ -112,7 +113,7 @@ In site/src:
 
 - rules/ has the rules for stages, inks, slivers, shares, blocks, borders and parts, and their claims, with the lemmas in rules/proofs/.
 - landscape/ paints the layers and cuts their gradients. It runs as Wasm, in a worker. frame.stet fits it to a block. A link holds only the block, border, dials and seeds, so a change here can alter the pictures that old links show. If old_links.tests fails, keep its fingerprints, and give the new pictures a new kind of link.
-- studio.stet has the design and its history, keeping.stet the saved design and links, and kept.stet the kept prints. tour.stet has what's on show, and ui/ has the views.
+- studio.stet has the design and its history, keeping.stet the saved design and links, and kept.stet the kept prints. moves.stet says what each kind of step does to the saved design, with its claims. tour.stet has what's on show, and ui/ has the views.
 - Nothing goes on paper but `Printout`, in ui/sheets.stet.
 
 It uses Stet's look, icons, tabs, dialog, toasts, tooltips, shortcuts, undo and zoomable. The dials are its own, since Stet has no knob, and each has a plain slider behind it. The strip of stages is buttons and not tabs, because none is selected while you compose. The common sizes are a plain select and not a combobox, since there are only six. The inks aren't in a sortable list, because their order isn't yours to choose. The kept prints are a plain list and not a data table, since they have one order and no columns to sort or filter.
