@@ -79,7 +79,9 @@ fn open() {
     }
   }
 
-  if not keeping.is_recovered { recover(@current, is_new_tab: held is none and linked is none) }
+  if not keeping.is_recovered {
+    recover(@current, is_new_tab: held is none and linked is none)
+  }
 }
 
 // After a crash, the page opens with an earlier design, and the saved one comes a moment later. A
