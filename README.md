@@ -58,7 +58,7 @@ Every finished landscape is proved to keep the first three at its gouge's width,
 - when it's the saved design, and you edit a different one, or undo or redo an edit to that;
 - when it's the saved design, it isn't listed, and you open a print.
 
-The latest is first, and one that's kept again moves to the front. Each has a small picture and the day when it was last kept. Opening one makes it the saved design, and never reorders the list. Undo takes that back, and adds nothing to the list. Removing one asks first. If the browser can't store the list, the page says that the design wasn't kept, and offers its link, and a print that you're opening doesn't become the saved design. It's proved that storing or removing a print touches only the entry under that print's link, that storing never deletes, and that sorting the list puts the latest first and drops none. That a design gets kept, that different designs have different links, and that a kept print opens as it was, are only tested.
+The latest is first, and one that's kept again moves to the front. Each has a small picture and the day when it was last kept. Opening one makes it the saved design, unless it's already on show, when nothing changes. Opening never reorders the list. Undo takes that back, and adds nothing to the list. Removing one asks first. If the browser can't store the list, the page says that the design wasn't kept, and offers its link, and a print that you're opening doesn't become the saved design. It's proved that storing or removing a print touches only the entry under that print's link, that storing never deletes, and that sorting the list puts the latest first and drops none. That a design gets kept, that different designs have different links, and that a kept print opens as it was, are only tested.
 
 **Every guide on paper at 100%, whole or joined at its marks, is the block's real size, mirrored, and of the finished design on show.** From any step, the browser's own Print gives the same sheets as "Print all five guides", and they fit both A4 and Letter. While the landscape is a draft or still growing, it gives only a line that says to wait, and keeps nothing. A saved guide or print is a PNG with six pixels to the millimeter, which it records.
 
@@ -82,6 +82,8 @@ The latest is first, and one that's kept again moves to the front. Each has a sm
 - **The largest block is heavy.** At 320 × 320 on a desktop, a landscape takes about 1.5 s to grow, and its sheets about 4 s to draw. Printing them takes the tab to nearly 2 GB, which may be too much for a phone. At 200 × 150, those are 0.5 s, 0.8 s and 0.7 GB.
 - **Links have no check digits,** so a mistyped digit can give a slightly different landscape with no warning. The cover says to compare the picture with its own after typing the link.
 - **An address that's cut before the end of "?print"** isn't a link to a print, so it opens like the plain address, with no warning.
+- **With storage nearly full,** the copy against crashes can fail with no notice.
+- **An edit in the first moment after a crash** can replace the later design, which takes that moment to come back.
 - **Kept prints are in one browser,** and go if its data for the site is cleared. Chromium has room for about 28,000. A browser doesn't say whether printing was canceled, so the design is kept as soon as printing begins.
 
 ### Where the proofs stop
