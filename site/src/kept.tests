@@ -3,6 +3,7 @@ import test_tabs { BrowserTab, css, open_blank_tab, wait }
 import ./borders { set_border }
 import ./design { Design }
 import ./old_links
+import ./ui/block_choice { copied_query }
 import ./visits {
   border_shown, color_at, kept_codes, let_it_grow, link_a, listed_codes, open_kept, open_studio,
   with_border,
@@ -144,6 +145,20 @@ test "if opening a print can't keep the saved design, she's told, and it stays s
   expect border_shown(open_studio()) == "9"
 }
 
+test "opening the print that's on show changes nothing, so her own design is still the saved one" {
+  set_time_limit(240s)
+  set_border(open_studio(), "7")
+  tab = open_studio("/?print={with_border(2)}")
+  print_sheets(tab)
+  open_kept(tab, 1)
+  expect tab.count(css("dialog")) == 0 and border_shown(tab) == "2"
+  expect kept_codes(tab) == [with_border(2)]
+  tab.click("Undo")
+  expect border_shown(tab) == "7" and tab.is_disabled("Undo")
+  tab.click("Redo")
+  expect border_shown(open_studio()) == "7"
+}
+
 // The ticket's rules, for designs that are each known by their Bank dial.
 type Model { saved: Int? = none, kept: List<Int> = [] }
 
@@ -279,6 +294,21 @@ test "a tab that has slept through the others' work loses none of it" {
   store_print(tab, with_bank(3), 8, "2027-02-01T12:00:00Z")
   tab.type("Bank", "4")
   expect kept_codes(tab) == [1, 3, 2].map(with_bank)
+}
+
+test "damaged prints and a damaged saved design are passed over, with no warning" {
+  set_time_limit(120s)
+  first = old_links.code(:first)
+  damaged = open_studio()
+  print_sheets(damaged)
+  set_border(damaged, "5")
+  store_print(damaged, "border11_{first}", 2, "2027-02-01T12:00:00Z")
+  damaged.store(:unsent, "kept/{with_border(3)}", "\{")
+  damaged.store(:local, "design", "\"3-1-1\"")
+
+  tab = open_studio()
+  expect tab.count(css(".toast")) == 0 and kept_codes(tab) == [first]
+  expect copied_query(tab) == "print={first}"
 }
 
 test "each print has her own day when it was last kept, and a wrong clock doesn't spoil the order" {

@@ -145,3 +145,31 @@ test "a link gives a friend the same block and the same guides" {
   friend = open_studio("/?{copied_query(tab)}", browser: "friend")
   expect size(friend) == "100 × 300" and saved_fingerprint(friend) == saved_fingerprint(tab)
 }
+
+test "the block's and the border's fields read a number alike, and each is a step of its own" {
+  set_time_limit(120s)
+  border_field = "Border, in millimeters"
+  tab = open_studio()
+  enter(tab, border_field, " 04 ")
+  enter(tab, width_field, "0120")
+  expect (tab.value(border_field), tab.value(width_field)) == ("4", "120")
+  expect tab.count(css(".toast")) == 0
+
+  for (field, typed, warning) in [
+    (border_field, "+5", "The border has to be in whole millimeters, from 0 to 10."),
+    (border_field, "5 mm", "The border has to be in whole millimeters, from 0 to 10."),
+    (width_field, "+130", "The block's width has to be in whole millimeters, from 75 to 320."),
+    (width_field, "130 mm", "The block's width has to be in whole millimeters, from 75 to 320."),
+  ] {
+    enter(tab, field, typed)
+    expect tab.has_text(css(".toast"), warning)
+    tab.click("Dismiss")
+    expect (tab.value(border_field), tab.value(width_field)) == ("4", "120")
+  }
+
+  tab.type(border_field, "6")
+  tab.click("Turn the block")
+  expect size(tab) == "150 × 120" and tab.value(border_field) == "6"
+  tab.click("Undo")
+  expect size(tab) == "120 × 150" and tab.value(border_field) == "6"
+}

@@ -55,6 +55,20 @@ test "a stage's instructions name the right inks, and its shares match a count o
   ]
 }
 
+test "the first stage says to print spares, the last that it's finished, and the rest to wait" {
+  set_time_limit(120s)
+  first =
+    "Print every sheet that you'll want, and some spares. After the next cut, you can't make more."
+  middle = "Print on every sheet, lined up just as before, and let them dry. Only then cut again."
+  last = "Print on every sheet, lined up just as before. Your edition is finished."
+  tab = open_studio()
+  tab.click("Carve")
+  for index, instruction in [first, middle, middle, middle, last] {
+    if index > 0 { tab.click("Next stage") }
+    expect tab.texts(css(".instructions li"))[2] == instruction
+  }
+}
+
 // What a stage says to cut and to roll, which its sheet has to say too.
 fn cut_and_roll(tab: BrowserTab, stage: Int) -> List<Text> {
   tab.click(css(".strip button:nth-child({stage})"))

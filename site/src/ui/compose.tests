@@ -1,4 +1,6 @@
 import test_tabs { css }
+import ../old_links
+import ./block_choice { copied_query }
 import ../visits { color_at, glance, let_it_grow, open_studio }
 
 with test_tabs
@@ -58,4 +60,29 @@ test "changes that come while a landscape is growing end in the last one's pictu
   tab.type("Level", "65")
   let_it_grow()
   expect glance(tab) == first_picture
+}
+
+test "regrowing a layer changes only its own seed in the link, and is one step for Undo" {
+  set_time_limit(120s)
+  (layer, place) = each(("sky", 0), ("hills", 1), ("water", 2), ("trees", 3))
+  first = "print={old_links.code(:first)}"
+  tab = open_studio()
+  tab.click("Regrow the {layer}")
+  regrown = copied_query(tab)
+
+  var seeds: List<Text> = ["3", "1", "1", "2"]
+  seeds[place] = regrown["print=".size..].cut('_').0.split('-').list()[place]
+  expect regrown == first.replace("3-1-1-2", seeds.join("-")) and regrown != first
+  tab.click("Undo")
+  expect copied_query(tab) == first and tab.is_disabled("Undo")
+}
+
+test "another cut for the sky changes only its name in the link, and is one step for Undo" {
+  set_time_limit(120s)
+  first = "print={old_links.code(:first)}"
+  tab = open_studio()
+  tab.click("Rays")
+  expect copied_query(tab) == first.replace("rings", "rays")
+  tab.click("Undo")
+  expect copied_query(tab) == first and tab.is_disabled("Undo")
 }

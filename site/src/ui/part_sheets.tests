@@ -10,6 +10,13 @@ fn sizes(tab: BrowserTab, selector: Str) -> List<Text> {
     .map(box => [box.width, box.height].map(it => (it * 25.4 / 96.0).to_fixed(2)).join(" by "))
 }
 
+// The words on each sheet that the browser prints.
+fn sheets_for(block: Block) -> List<Text> {
+  tab = open_on(block)
+  tab.set_printing(true)
+  tab.texts(css(".leaf"))
+}
+
 test "a small block's guides are whole and at its own size, which the cover gives" {
   set_time_limit(120s)
   (width, height) = each((150, 100), (155, 210))
@@ -46,6 +53,37 @@ test "on A4, each stage has its instructions and a map, and then two parts, by e
 
   pair: List<Text> = ["153.00 by 210.00", "154.00 by 210.00"]
   expect sizes(tab, ".part canvas") == pair.repeat(5)
+}
+
+test "a guide in one part follows its instructions, and there's nothing to join" {
+  set_time_limit(240s)
+  sheets = sheets_for(Block { width: 250, height: 170 })
+  expect sheets.size == 11
+  expect sheets[0].contains(
+    "Each guide is in one part, on the sheet after its instructions, so there's nothing to join."
+  )
+
+  for stage in 0..5 {
+    expect sheets[1 + 2 * stage].contains("The guide follows, in 1 part.")
+    expect sheets[2 + 2 * stage].contains("Part 1 of 1")
+  }
+}
+
+test "a guide in four parts has them in order, and the cover says to join them in pairs" {
+  set_time_limit(240s)
+  sheets = sheets_for(Block { width: 320, height: 320 })
+  expect sheets.size == 26
+  expect sheets[0].contains("Each guide is in 4 parts, which overlap.")
+  expect sheets[0].contains(
+    "Join Part 4 to Part 3 in the same way, and then the lower pair to the upper."
+  )
+
+  for stage in 0..5 {
+    expect sheets[1 + 5 * stage].contains("The guide follows, in 4 parts.")
+    for part in 1..=4 {
+      expect sheets[1 + 5 * stage + part].contains("Part {part} of 4")
+    }
+  }
 }
 
 test "no mark or word lies over a part, and its check is 5 cm, even on the fullest sheets" {
