@@ -4,14 +4,17 @@ import extra/undo
 import widgets/toasts
 import ./design { Design }
 import ./dials { Dial, Layer }
-import ./keeping
 import ./landscape/landscape { Landscape, Quality, Tool }
 import ./landscape/scene { Percent, Scene, Seed, SkyCut, seed_count }
-import ./moves { Move }
 import ./pictures
 import ./rules/block { Block }
 import ./rules/border { Border }
 import ./rules/inks { InkOrder, Rgb }
+import ./saving/autosave
+import ./saving/links
+import ./saving/moves { Move }
+import ./saving/saved_design
+import ./saving/tab_design
 import ./shelf { InkSet, Paper }
 
 pub var current = Design {}
@@ -63,7 +66,7 @@ fn landscape_for(request: Request) -> Landscape {
 // The saved design is read only here, so another tab can't change a guide that's being carved from.
 // This tab's own design goes on top of it, and a link's on top of that. Undo takes each off again.
 fn open() {
-  (saved, held, linked) = (keeping.saved(), keeping.held(), keeping.linked())
+  (saved, held, linked) = (saved_design.get(), tab_design.get(), links.read_address())
   pile =
     [saved, held, linked].filter_map(it => it).map(design => Stop { design, move: :going_over })
   for above in 1..pile.size {
@@ -73,13 +76,13 @@ fn open() {
   if pile.last() is some(top) { @settled = top }
   @current = @settled.design
   if linked is none {
-    keeping.hold(@current)
+    tab_design.set(@current)
     if @history.can_undo() {
       toasts.show("This tab has kept its own design. Undo opens the one that was saved last.")
     }
   }
 
-  if not keeping.is_recovered {
+  if not saved_design.is_recovered {
     recover(@current, is_new_tab: held is none and linked is none)
   }
 }
@@ -89,8 +92,8 @@ fn open() {
 action recover(opened_with: Design, is_new_tab: Bool) {
   skip if running
 
-  await keeping.wait_for_recovery()
-  found = keeping.saved() else return
+  await saved_design.wait_for_recovery()
+  found = saved_design.get() else return
   if found == @current { return }
   is_unused = is_new_tab and @current == opened_with
   offer = "A later design has been found, from before the browser closed."
@@ -105,7 +108,7 @@ pub fn settle() { add_step(:editing) }
 fn add_step(move: Move) {
   if @current == @settled.design { return }
   @history.record(@settled)
-  keeping.follow(move, @settled.design, @current)
+  autosave.follow(move, @settled.design, @current)
   @settled = Stop { design: @current, move }
 }
 
@@ -129,7 +132,7 @@ pub fn step_forward() {
 }
 
 fn show_settled(move: Move) {
-  keeping.follow(move, @current, @settled.design)
+  autosave.follow(move, @current, @settled.design)
   @current = @settled.design
 }
 

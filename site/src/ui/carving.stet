@@ -1,11 +1,11 @@
 // The third step, which walks through the stages one at a time.
 import icons { Icon }
 import ../ink_notes
-import ../kept
 import ../pictures
 import ../rules/inks { ink_count }
 import ../rules/plan { Plan }
 import ../rules/stages { Stage }
+import ../saving/kept
 import ../studio
 import ../tour
 import ./canvas { Canvas }

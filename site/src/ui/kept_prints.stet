@@ -4,12 +4,12 @@ import locale
 import worker
 import widgets/dialog
 import ../design { Design }
-import ../kept
-import ../kept_order { KeptPrint }
 import ../landscape/landscape
 import ../pictures
 import ../rules/inks { InkOrder, Rgb, ink_count }
 import ../rules/plan { Plan }
+import ../saving/kept
+import ../saving/kept_order { KeptPrint }
 import ../studio
 import ./canvas { Canvas }
 

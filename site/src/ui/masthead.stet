@@ -1,7 +1,7 @@
 // The title, and the buttons that act on the whole design.
 import icons { Icon }
-import ../keeping
-import ../kept
+import ../saving/kept
+import ../saving/links
 import ../studio
 import ./kept_prints { KeptPrints }
 
@@ -41,7 +41,7 @@ pub view Masthead() {
         class="ghost icon"
         aria-label="Copy a link"
         data-tip="Copy a link to this print"
-        on.click={keeping.copy_link(studio.current)}
+        on.click={links.copy_link(studio.current)}
       >
         <Icon name={icons.link}/>
       </button>

@@ -4,14 +4,14 @@ import icons { Icon }
 import widgets/dialog
 import ../design { Design }
 import ../ink_notes
-import ../keeping
-import ../kept
 import ../pictures
 import ../rules/block { Block }
 import ../rules/inks { ink_count }
 import ../rules/parts { Part }
 import ../rules/plan { Plan }
 import ../rules/stages { Stage }
+import ../saving/kept
+import ../saving/links
 import ../studio
 import ./canvas { Canvas }
 import ./guide { GuideCanvas, Instructions, Legend }
@@ -111,7 +111,7 @@ view Cover(plan: Plan, block: Block, part_count: Int) {
     <div class="foot">
       "This is the finished print, so don't carve from it. To open it again, type this link, and then "
       "compare the picture with this one:"
-      <small>{keeping.link_to(studio.current)}</small>
+      <small>{links.link_to(studio.current)}</small>
     </div>
   </article>
 }

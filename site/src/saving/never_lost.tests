@@ -4,9 +4,9 @@
 import random
 import test_tabs { BrowserTab, css, open_tab }
 import ./kept { store_print }
-import ./rules/border { Border }
-import ./ui/block_choice { enter }
-import ./visits { border_shown, with_border }
+import ../rules/border { Border }
+import ../ui/block_choice { enter }
+import ../visits { border_shown, with_border }
 
 with test_tabs
 

@@ -1,10 +1,10 @@
 import random
 import test_tabs { BrowserTab, css, open_blank_tab, wait }
-import ./borders { set_border }
-import ./design { Design }
-import ./old_links
-import ./ui/block_choice { copied_query }
-import ./visits {
+import ../borders { set_border }
+import ../design { Design }
+import ../old_links
+import ../ui/block_choice { copied_query }
+import ../visits {
   border_shown, color_at, kept_codes, let_it_grow, link_a, listed_codes, open_kept, open_studio,
   with_border,
 }

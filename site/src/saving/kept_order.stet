@@ -1,6 +1,6 @@
 // The order of the kept prints.
 import json { Json }
-import ./design { Design }
+import ../design { Design }
 
 // When a design was last kept. The order goes by turn, since a device's clock can be set back.
 pub data Stamp { turn: Int, at: Moment }

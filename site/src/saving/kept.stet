@@ -3,9 +3,9 @@ import json
 import page
 import storage
 import widgets/toasts
-import ./design { Design }
-import ./keeping
+import ../design { Design }
 import ./kept_order { KeptPrint, Stamp, latest_first, next_stamp }
+import ./links
 
 // Each design is stored under its own code. So it can't be there twice, and no tab ever writes the
 // whole list, which could drop what another tab had just added.
@@ -56,7 +56,7 @@ action warn_not_kept(chosen: Design, subject: Text) {
 
   warning = "{subject} wasn't kept, because this browser can't store the list of kept prints."
   if await toasts.show_with_button(warning, "Copy its link", kind: :error, duration: 0s) {
-    keeping.copy_link(chosen)
+    links.copy_link(chosen)
   }
 }
 

@@ -1,8 +1,8 @@
 // Acts out a crash of the browser. test/browser_crash.py has a real one.
 import random
 import test_tabs { BrowserTab, TabStorageArea, css, open_tab }
-import ./ui/block_choice { enter }
-import ./visits { border_shown, kept_codes, with_border }
+import ../ui/block_choice { enter }
+import ../visits { border_shown, kept_codes, with_border }
 
 with test_tabs
 
