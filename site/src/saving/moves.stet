@@ -8,38 +8,52 @@ pub fn Move.undone(self) -> Move {
   if self == :opening { :undoing_opening } else { self }
 }
 
-pub type Fate = stays_saved | replaced | kept_and_replaced
+// Which design is the saved one: the one that this tab is leaving, the one that it's moving to,
+// some other, or none as yet.
+pub type Saved = origin | destination | other | nothing
 
-// The facts are of the saved design: whether this tab was showing it, whether it's in Kept prints,
-// and whether this tab was the last to save.
-pub table fate(move: Move, is_shown: Bool, is_listed: Bool, was_saved_here: Bool) -> Fate {
-  :editing         | true  | _     | _    => :replaced
-  :editing         | false | _     | _    => :kept_and_replaced
-  :going_over      | _     | _     | _    => :stays_saved
-  :opening         | _     | true  | _    => :replaced
-  :opening         | _     | false | _    => :kept_and_replaced
-  :undoing_opening | true  | true  | _    => :replaced
-  :undoing_opening | true  | false | true => :replaced
-  :undoing_opening | _     | _     | _    => :stays_saved
+// The last two both put it in Kept prints first, and differ only if there's no room for it there.
+pub type Fate = stays_saved | replaced | kept_and_replaced | replaced_if_kept
+
+// The last two facts are whether the saved design is in Kept prints, and whether this tab saved it.
+pub table fate(move: Move, saved: Saved, is_listed: Bool, was_saved_here: Bool) -> Fate {
+  :going_over      | _            | _     | _    => :stays_saved
+  _                | :nothing     | _     | _    => :replaced
+  :editing         | :other       | _     | _    => :kept_and_replaced
+  :editing         | _            | _     | _    => :replaced
+  :opening         | :destination | _     | _    => :replaced
+  :opening         | _            | true  | _    => :replaced
+  :opening         | _            | false | _    => :replaced_if_kept
+  :undoing_opening | :origin      | true  | _    => :replaced
+  :undoing_opening | :origin      | false | true => :replaced
+  :undoing_opening | _            | _     | _    => :stays_saved
 }
 
 // A design that isn't listed is given up only by an edit to it, or if it's a print that this tab
 // opened and she has removed since.
-pub proof fn loses_nothing(move: Move, is_shown: Bool, was_saved_here: Bool) {
-  claim if fate(move, is_shown, false, was_saved_here) == :replaced {
-    is_shown and (move == :editing or (move == :undoing_opening and was_saved_here))
+pub proof fn loses_nothing(move: Move, saved: Saved, was_saved_here: Bool) {
+  require saved == :origin or saved == :other
+  claim if fate(move, saved, false, was_saved_here) == :replaced {
+    saved == :origin and (move == :editing or (move == :undoing_opening and was_saved_here))
   }
+
+  // If there's no room for both, only an edit is worth more than the saved design.
+  claim if fate(move, saved, false, was_saved_here) == :kept_and_replaced { move == :editing }
 }
 
 // The list changes only for an edit to some other design, or an opening that adds to it.
-pub proof fn keeps_no_more(move: Move, is_shown: Bool, is_listed: Bool, was_saved_here: Bool) {
-  claim if fate(move, is_shown, is_listed, was_saved_here) == :kept_and_replaced {
-    (move == :editing and not is_shown) or (move == :opening and not is_listed)
+pub proof fn keeps_no_more(move: Move, saved: Saved, is_listed: Bool, was_saved_here: Bool) {
+  claim if fate(move, saved, is_listed, was_saved_here) is :kept_and_replaced | :replaced_if_kept {
+    (move == :editing and saved == :other)
+      or (move == :opening and not is_listed and (saved == :origin or saved == :other))
   }
 }
 
-// A new tab opens with what has just been edited or opened.
-pub proof fn saves_her_work(move: Move, is_shown: Bool, is_listed: Bool, was_saved_here: Bool) {
+// A new tab opens with what has just been edited or opened. An edit needs no room in the list.
+pub proof fn saves_her_work(move: Move, saved: Saved, is_listed: Bool, was_saved_here: Bool) {
   require move == :editing or move == :opening
-  claim fate(move, is_shown, is_listed, was_saved_here) != :stays_saved
+  claim fate(move, saved, is_listed, was_saved_here) != :stays_saved
+  claim if move == :editing {
+    fate(move, saved, is_listed, was_saved_here) != :replaced_if_kept
+  }
 }
