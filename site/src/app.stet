@@ -6,6 +6,7 @@ import widgets/tabs
 import widgets/toasts
 import widgets/tooltips
 import ./landscape/landscape { Landscape }
+import ./startup
 import ./studio
 import ./tour { Step }
 import ./ui/carving { CarvePanel, StageStrip }
@@ -17,6 +18,8 @@ import ./ui/primer { NextStep, Primer }
 import ./ui/sheets { Printout }
 
 const config = site.Config { base: "./", wasm: ["site/src/landscape/landscape"] }
+
+task start { startup.open_page() }
 
 type Shortcut = undo | redo
 

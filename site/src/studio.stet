@@ -1,7 +1,6 @@
 // The design that's being worked on, and the landscape that has been grown from it.
 import worker
 import extra/undo
-import widgets/toasts
 import ./design { Design }
 import ./dials { Dial, Layer }
 import ./landscape/landscape { Landscape, Quality, Tool }
@@ -11,13 +10,13 @@ import ./rules/block { Block }
 import ./rules/border { Border }
 import ./rules/inks { InkOrder, Rgb }
 import ./saving/autosave
-import ./saving/links
 import ./saving/moves { Move }
-import ./saving/saved_design
-import ./saving/tab_design
 import ./shelf { InkSet, Paper }
 
 pub var current = Design {}
+
+// Before `start_with`, the `current` design may not be hers, so it isn't worth growing.
+var has_started = false
 
 // A design in the history, and the move that led to it from the one before.
 data Stop { design: Design, move: Move }
@@ -50,7 +49,8 @@ pub live is_ready = @grown_for == @wanted and @wanted.quality == :finished
 
 // Each landscape is finished before the next is begun, so the picture keeps moving during a drag.
 task grow {
-  open()
+  run while @has_started
+
   loop {
     await until @grown_for != @wanted
     request = @wanted
@@ -63,43 +63,16 @@ fn landscape_for(request: Request) -> Landscape {
   landscape.grow(request.scene, request.block, request.border, request.tool, request.quality)
 }
 
-// The saved design is read only here, so another tab can't change a guide that's being carved from.
-// This tab's own design goes on top of it, and a link's on top of that. Undo takes each off again.
-fn open() {
-  (saved, held, linked) = (saved_design.get(), tab_design.get(), links.read_address())
-  pile =
-    [saved, held, linked].filter_map(it => it).map(design => Stop { design, move: :going_over })
-  for above in 1..pile.size {
-    if pile[above - 1] != pile[above] { @history.record(pile[above - 1]) }
+// Shows the last of these designs, if there are any. Undo goes back through the others.
+pub fn start_with(designs: [Design]) {
+  stops = designs.map(design => Stop { design, move: :going_over })
+  for later in 1..stops.size {
+    if stops[later - 1] != stops[later] { @history.record(stops[later - 1]) }
   }
 
-  if pile.last() is some(top) { @settled = top }
+  if stops.last() is some(last) { @settled = last }
   @current = @settled.design
-  if linked is none {
-    tab_design.set(@current)
-    if @history.can_undo() {
-      toasts.show("This tab has kept its own design. Undo opens the one that was saved last.")
-    }
-  }
-
-  if not saved_design.is_recovered {
-    recover(@current, is_new_tab: held is none and linked is none)
-  }
-}
-
-// After a crash, the page opens with an earlier design, and the saved one comes a moment later. A
-// tab that has a design of its own is only offered it, since that may be being carved from.
-action recover(opened_with: Design, is_new_tab: Bool) {
-  skip if running
-
-  await saved_design.wait_for_recovery()
-  found = saved_design.get() else return
-  if found == @current { return }
-  is_unused = is_new_tab and @current == opened_with
-  offer = "A later design has been found, from before the browser closed."
-  if is_unused or await toasts.show_with_button(offer, "Open it", duration: 0s) {
-    switch_to(found, :going_over)
-  }
+  @has_started = true
 }
 
 // Ends a gesture, which becomes one step for Undo.
