@@ -1,21 +1,16 @@
 // The border, from its field to every place that shows it.
 import test_tabs { BrowserTab, css }
-import ./old_links { first_fingerprint, saved_by, saved_fingerprint }
+import ./old_links { first_fingerprint }
 import ./pictures { Image }
-import ./ui/block_choice { copied_query, enter }
-import ./visits { color_at, let_it_grow, open_kept, open_studio }
+import ./visits {
+  border_field, color_at, copied_query, hold_dial, let_it_grow, open_kept, open_studio, saved_by,
+  saved_fingerprint, set_border, show_stage,
+}
 
 with test_tabs
 
-const field = "Border, in millimeters"
 const indigo: u32 = 0x1f2440ff
 const leave_raised: u32 = 0xc9c2b4ff
-
-pub fn set_border(tab: BrowserTab, typed: Str) {
-  tab.click("Compose")
-  enter(tab, field, typed)
-  let_it_grow()
-}
 
 fn saved_print(tab: BrowserTab) -> Image {
   tab.click("Carve")
@@ -24,7 +19,7 @@ fn saved_print(tab: BrowserTab) -> Image {
 }
 
 fn saved_guide(tab: BrowserTab, stage: Int) -> Image {
-  tab.click(css(".strip button:nth-child({stage})"))
+  show_stage(tab, stage)
   saved_by(tab, "Save this guide", "stage-{stage}-mirrored-guide.png")
 }
 
@@ -68,7 +63,7 @@ test "a 4 mm border prints in the darkest ink, over a landscape that stays put, 
 test "with its border taken off, a design has its old link and guides, and Undo takes two steps" {
   set_time_limit(240s)
   tab = open_studio()
-  expect tab.value(field) == "0"
+  expect tab.value(border_field) == "0"
   set_border(tab, "4")
   set_border(tab, "0")
   expect copied_query(tab) == "print={old_links.code(:first)}"
@@ -76,9 +71,9 @@ test "with its border taken off, a design has its old link and guides, and Undo 
   expect not cover(tab).contains("border")
   tab.click("Compose")
   tab.click("Undo")
-  expect tab.value(field) == "4"
+  expect tab.value(border_field) == "4"
   tab.click("Undo")
-  expect tab.value(field) == "0" and tab.is_disabled("Undo")
+  expect tab.value(border_field) == "0" and tab.is_disabled("Undo")
 }
 
 test "a border that isn't whole or in range is refused with the range, and leaves nothing to undo" {
@@ -89,7 +84,7 @@ test "a border that isn't whole or in range is refused with the range, and leave
     set_border(tab, typed)
     expect tab.has_text(css(".toast"), "The border has to be in whole millimeters, from 0 to 10.")
     tab.click("Dismiss")
-    expect tab.value(field) == before and tab.is_disabled("Undo")
+    expect tab.value(border_field) == before and tab.is_disabled("Undo")
   }
 }
 
@@ -101,12 +96,12 @@ test "the border follows the darkest ink, and Regrow, Surprise me and a change o
   tab.click("Ink")
   tab.type("Pot 1", "#000000")
   expect rim(saved_print(tab), 0x000000ff) == 30
-  tab.click(css(".strip button:nth-child(1)"))
+  show_stage(tab, 1)
   expect saved_fingerprint(tab) == guides
   tab.click("Compose")
   for button in ["Regrow", "Surprise me", "Turn the block"] {
     tab.click(button)
-    expect tab.value(field) == "5"
+    expect tab.value(border_field) == "5"
   }
 
   turned = saved_print(tab)
@@ -124,7 +119,7 @@ test "a border that's narrower than the gouge is widened while that gouge is cho
   ] {
     tab.click("Compose")
     tab.click(tool)
-    expect tab.value(field) == "1" and tab.texts(css(".border-note")) == [note]
+    expect tab.value(border_field) == "1" and tab.texts(css(".border-note")) == [note]
     expect rim(saved_print(tab), indigo) == pixels
   }
 }
@@ -143,10 +138,7 @@ test "the border is in the sketch, the slivers, a draft and the small pictures" 
     expect edges(tab, ".easel canvas") == color
   }
 
-  knob = css("[data-dial=mist] svg")
-  tab.point_at(knob, 0.0, 0.0)
-  tab.pointer_down()
-  tab.point_at(knob, 0.0, -32.0)
+  hold_dial(tab, :mist)
   let_it_grow()
   expect tab.attribute(css(".easel canvas"), "width") == "400"
   expect edges(tab, ".easel canvas") == "1f2440"
@@ -190,7 +182,7 @@ test "on A4, a 10 mm border adds no sheet, and the cover says to leave it uncut"
 test "the cover and Kept prints give a widened border's real width" {
   set_time_limit(120s)
   tab = open_studio("/?print={old_links.code(:widened)}")
-  expect tab.value(field) == "1" and cover(tab).contains("Leave the 2 mm border uncut.")
+  expect tab.value(border_field) == "1" and cover(tab).contains("Leave the 2 mm border uncut.")
   tab.resize(320, 568)
   tab.click("Kept prints")
   expect tab.texts(css(".kept-print small")) == ["101 × 125 mm", "1.5 mm gouge", "2 mm border"]
@@ -213,11 +205,12 @@ test "a landscape with and without a border is two kept prints, and a reload or 
   tab.reload()
   let_it_grow()
   friend = open_studio("/?{copied_query(tab)}", browser: "friend")
-  expect [tab.value(field), open_studio().value(field), friend.value(field)] == ["4", "4", "4"]
+  expect [tab.value(border_field), open_studio().value(border_field), friend.value(border_field)]
+    == ["4", "4", "4"]
   expect saved_fingerprint(friend) == first_fingerprint(:framed)
   expect saved_fingerprint(tab) == first_fingerprint(:framed)
 
   tab.reload()
   open_kept(tab, 2)
-  expect tab.value(field) == "0" and saved_fingerprint(tab) == first_fingerprint(:first)
+  expect tab.value(border_field) == "0" and saved_fingerprint(tab) == first_fingerprint(:first)
 }

@@ -2,13 +2,11 @@
 // fingerprints are never to be updated. A new way to grow a landscape needs a new kind of link.
 import codec
 import sha256
-import test_tabs { BrowserTab }
+import test_tabs
 import ./design { Design }
 import ./landscape/landscape { Landscape }
-import ./pictures { Image }
-import ./png_reader
 import ./rules/stages { Stage, Surface }
-import ./visits { let_it_grow, open_studio }
+import ./visits { let_it_grow, open_studio, pixels, saved_by, saved_fingerprint }
 
 pub type OldLink = first | rays | wind | highest | lowest | bold | narrow | flat | framed | widened
 
@@ -96,41 +94,6 @@ test "three hundred more links give the tones that they always gave, at one pixe
   }
 
   expect codec.hex(hash.digest()[..8]) == "abc6e9ad35c6b1b4"
-}
-
-pub fn saved_by(tab: BrowserTab, button: Str, name: Str) -> Image {
-  tab.click(button)
-  let_it_grow()
-  file = tab.downloads().last() else panic("nothing was saved")
-  if file.name != name { panic("the file has the wrong name") }
-  image = png_reader.decode(file.body)
-  expect png_reader.millimeters(file.body) == (F64(image.width) / 6.0, F64(image.height) / 6.0)
-  image
-}
-
-// Each pixel as 0xRRGGBBAA.
-pub fn pixels(image: Image) -> List<u32> {
-  List.filled_by(image.width * image.height, at => image.bytes.load_be32(4 * at))
-}
-
-table drawn_symbol(pixel: u32) -> u8 {
-  0xc9c2b4ff               => '#'
-  0xc42b1cff or 0xe8664fff => 'x'
-  0xffffffff               => '.'
-  else                     => '?'
-}
-
-pub fn saved_fingerprint(tab: BrowserTab) -> Text {
-  var hash = sha256.Sha256(), sizes = Set<Text>()
-  tab.click("Carve")
-  for stage in 1..=5 {
-    if stage > 1 { tab.click("Next stage") }
-    guide = saved_by(tab, "Save this guide", "stage-{stage}-mirrored-guide.png")
-    hash.add(pixels(guide).map(pixel => drawn_symbol(pixel)))
-    sizes.add("{guide.width}x{guide.height}")
-  }
-
-  "{sizes.keys().join(" ")} {codec.hex(hash.digest()[..8])}"
 }
 
 test "the five PNGs that are saved from an old link have those same pixels" with test_tabs {

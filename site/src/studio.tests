@@ -1,9 +1,7 @@
 import test_tabs { BrowserTab, css }
-import ./visits { glance, let_it_grow, open_studio }
+import ./visits { glance, hold_dial, knob, let_it_grow, open_studio }
 
 with test_tabs
-
-fn mist_knob() -> Text { css("[data-dial=mist] svg") }
 
 fn picture_width(tab: BrowserTab) -> Text? {
   let_it_grow()
@@ -27,10 +25,8 @@ test "Undo brings back the landscape from before a regrowth, and Redo the one af
 
 test "a drag shows drafts, ends in a finished picture, and is one step for Undo" {
   tab = open_studio()
-  tab.point_at(mist_knob(), 0.0, 0.0)
-  tab.pointer_down()
-  tab.point_at(mist_knob(), 0.0, -16.0)
-  tab.point_at(mist_knob(), 0.0, -32.0)
+  hold_dial(tab, :mist)
+  tab.point_at(knob(:mist), 0.0, -48.0)
   expect picture_width(tab) == "400"
   tab.pointer_up()
   expect picture_width(tab) == "1200"
@@ -40,8 +36,8 @@ test "a drag shows drafts, ends in a finished picture, and is one step for Undo"
 
 test "a drag that's interrupted still ends in a finished picture" {
   tab = open_studio()
-  tab.finger_down(mist_knob(), 0.0, 0.0)
-  tab.finger_move(mist_knob(), 0.0, -32.0)
+  tab.finger_down(knob(:mist), 0.0, 0.0)
+  tab.finger_move(knob(:mist), 0.0, -32.0)
   tab.cancel_touch()
   expect tab.value("Mist") == "75" and picture_width(tab) == "1200"
 }
@@ -55,15 +51,13 @@ test "an arrow key is a whole gesture" {
 test "a choice that changes nothing leaves nothing to undo" {
   tab = open_studio()
   tab.click("1 mm")
-  tab.click(mist_knob())
+  tab.click(knob(:mist))
   expect tab.is_disabled("Undo")
 }
 
 test "leaving for the guides in the middle of a drag doesn't leave them as drafts" {
   tab = open_studio()
-  tab.point_at(mist_knob(), 0.0, 0.0)
-  tab.pointer_down()
-  tab.point_at(mist_knob(), 0.0, -32.0)
+  hold_dial(tab, :mist)
   tab.press_in("Stage 2: Apricot", "enter")
   tab.pointer_up()
   expect picture_width(tab) == "1200" and tab.is_enabled("Save this guide")
@@ -72,11 +66,9 @@ test "leaving for the guides in the middle of a drag doesn't leave them as draft
 // This is all that Chromium says when the button comes up somewhere that the page can't hear it.
 test "a dial lets go when the browser has missed the button's release" {
   tab = open_studio()
-  tab.point_at(mist_knob(), 0.0, 0.0)
-  tab.pointer_down()
-  tab.point_at(mist_knob(), 0.0, -32.0)
-  tab.fire_event(mist_knob(), "lostpointercapture")
-  tab.point_at(mist_knob(), 0.0, 16.0)
+  hold_dial(tab, :mist)
+  tab.fire_event(knob(:mist), "lostpointercapture")
+  tab.point_at(knob(:mist), 0.0, 16.0)
   expect tab.value("Mist") == "75" and picture_width(tab) == "1200"
 }
 
@@ -85,13 +77,10 @@ test "however a drag ends, the dial stays put, and its design is finished, saved
   ending = each("pointerup", "pointercancel", "lostpointercapture")
   tab = open_studio()
   for dial in [Dial.sun_across, :mist, :ripples, :bank] {
-    knob = css("[data-dial={dial.name}] svg")
     turned = dials.setting(Scene {}, dial) + 20
-    tab.point_at(knob, 0.0, 0.0)
-    tab.pointer_down()
-    tab.point_at(knob, 0.0, -32.0)
-    tab.fire_event(knob, ending)
-    tab.point_at(knob, 0.0, 16.0)
+    hold_dial(tab, dial)
+    tab.fire_event(knob(dial), ending)
+    tab.point_at(knob(dial), 0.0, 16.0)
     expect tab.value(dial.label) == "{turned}" and picture_width(tab) == "1200"
 
     var expected = Design {}

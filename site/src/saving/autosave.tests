@@ -1,7 +1,7 @@
 import test_tabs { BrowserTab }
-import ../borders { set_border }
-import ../old_links { saved_fingerprint }
-import ../visits { border_shown, kept_codes, open_kept, open_studio, with_border }
+import ../visits {
+  border_shown, kept_codes, open_kept, open_studio, saved_fingerprint, set_border, with_border,
+}
 
 with test_tabs
 

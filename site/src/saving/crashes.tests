@@ -1,8 +1,7 @@
 // Acts out a crash of the browser. test/browser_crash.py has a real one.
 import random
 import test_tabs { BrowserTab, TabStorageArea, css, open_tab }
-import ../ui/block_choice { enter }
-import ../visits { border_shown, kept_codes, with_border }
+import ../visits { border_field, border_shown, enter, kept_codes, with_border }
 
 with test_tabs
 
@@ -13,8 +12,6 @@ fn entries(tab: BrowserTab, areas: [TabStorageArea]) -> List<Entry> {
     tab.stored_keys(area).map(key => Entry { area, key, value: tab.stored(area, key) })
   })
 }
-
-fn set_border(tab: BrowserTab, border: Int) { enter(tab, "Border, in millimeters", "{border}") }
 
 type Reopening = new_tab | restored_tab | link
 
@@ -42,8 +39,8 @@ test "whichever changes a crash takes, the page reopens with the last one, or of
   crashed = open_tab("/")
   for count in 0..4 {
     if count == written_count { on_disk = entries(crashed, [:local, :unsent, :session]) }
-    set_border(crashed, 2 * count + 1)
-    set_border(crashed, 2 * count + 2)
+    enter(crashed, border_field, "{2 * count + 1}")
+    enter(crashed, border_field, "{2 * count + 2}")
     if rng.below(2) == 0 { crashed.click("Undo") }
   }
 
@@ -57,20 +54,20 @@ test "whichever changes a crash takes, the page reopens with the last one, or of
 test "a recovered design that she doesn't open is kept when she edits the earlier one" {
   set_time_limit(120s)
   crashed = open_tab("/")
-  set_border(crashed, 4)
+  enter(crashed, border_field, "4")
   on_disk = entries(crashed, [:local, :unsent, :session])
-  set_border(crashed, 7)
+  enter(crashed, border_field, "7")
   tab = reopen(:restored_tab, on_disk, crashed)
   expect tab.has_text(css(".toast"), "A later design has been found") and border_shown(tab) == "4"
   tab.click("Dismiss")
-  set_border(tab, 5)
+  enter(tab, border_field, "5")
   expect kept_codes(tab) == [with_border(7)]
   expect border_shown(open_tab("/", browser: "restarted")) == "5"
 }
 
 test "another tab's save isn't taken for a recovery, even if only its backup is heard of" {
   (tab, other) = (open_tab("/"), open_tab("/", browser: "other"))
-  set_border(other, 7)
+  enter(other, border_field, "7")
   for entry in entries(other, [:local, :unsent]) {
     tab.store(entry.area, entry.key, entry.value, is_heard: entry.area == :unsent)
   }
@@ -81,7 +78,7 @@ test "another tab's save isn't taken for a recovery, even if only its backup is 
 // That page wrote no turn and no backup, and one of its tabs may still be open.
 test "a design that was saved by the page from before there were backups still opens" {
   tab = open_tab("/")
-  if each(false, true) { set_border(tab, 4) }
+  if each(false, true) { enter(tab, border_field, "4") }
   tab.store(:local, "design", "\"{with_border(7)}\"")
   expect border_shown(open_tab("/")) == "7"
 }

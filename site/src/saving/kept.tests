@@ -1,33 +1,13 @@
 import random
 import test_tabs { BrowserTab, css, open_blank_tab, wait }
-import ../borders { set_border }
-import ../design { Design }
 import ../old_links
-import ../ui/block_choice { copied_query }
 import ../visits {
-  border_shown, color_at, kept_codes, let_it_grow, link_a, listed_codes, open_kept, open_studio,
-  with_border,
+  border_shown, color_at, copied_query, kept_codes, let_it_grow, link_a, listed_codes, open_kept,
+  open_studio, print_sheets, remove_kept, save_guide, saved_fingerprint, set_border, store_print,
+  with_bank, with_border,
 }
 
 with test_tabs
-
-// The first design, with its Bank dial at this setting.
-fn with_bank(bank: Int) -> Text { Design {}.code().replace("-55_", "-{bank}_") }
-
-fn save_guide(tab: BrowserTab) {
-  tab.click("Carve")
-  let_it_grow()
-  tab.click("Save this guide")
-  let_it_grow()
-}
-
-fn print_sheets(tab: BrowserTab) {
-  tab.click("Carve")
-  let_it_grow()
-  tab.click("Print all five guides")
-  tab.click("Print the sheets")
-  tab.click("Close")
-}
 
 test "her own design is kept when she changes a friend's, and Undo takes back opening it" {
   set_time_limit(120s)
@@ -67,7 +47,7 @@ test "a design whose guides were saved outlasts Regrow and its tab, and the late
   expect kept_codes(tab) == [newer, older]
   print_sheets(tab)
   expect kept_codes(tab) == [older, newer]
-  expect old_links.saved_fingerprint(tab) == old_links.first_fingerprint(:first)
+  expect saved_fingerprint(tab) == old_links.first_fingerprint(:first)
 }
 
 // The first design is kept, and she has gone on to give it a 9 mm border.
@@ -76,13 +56,6 @@ fn open_with_work_in_hand() -> BrowserTab {
   save_guide(tab)
   set_border(tab, "9")
   tab
-}
-
-fn remove_kept(tab: BrowserTab, place: Int) {
-  tab.click("Kept prints")
-  tab.click("Remove print {place}")
-  tab.click("Remove")
-  tab.click("Close")
 }
 
 test "opening a print keeps the design that it replaces, and browsing changes no place or day" {
@@ -279,11 +252,6 @@ test "going back from a link, saving the print and looking at the sheets keep no
   tab.click("Print all five guides")
   tab.click("Close")
   expect kept_codes(tab) == []
-}
-
-// People's browsers hold these keys and texts, so they have to go on being read.
-pub fn store_print(tab: BrowserTab, code: Str, turn: Int, at: Str) {
-  tab.store(:unsent, "kept/{code}", "\{\"turn\":{turn},\"at\":\"{at}\"}", is_heard: false)
 }
 
 test "a tab that has slept through the others' work loses none of it" {

@@ -3,10 +3,8 @@
 // It doesn't say just when a design is saved or kept, which the model in kept.tests does.
 import random
 import test_tabs { BrowserTab, css, open_tab }
-import ./kept { store_print }
 import ../rules/border { Border }
-import ../ui/block_choice { enter }
-import ../visits { border_shown, with_border }
+import ../visits { border_field, border_shown, enter, store_print, with_border }
 
 with test_tabs
 
@@ -45,7 +43,7 @@ fn OpenTab.do(edit self, deed: Deed, border: Border) -> Cause? {
       self = OpenTab { tab: open_tab("/") }
     }
     :set_border => if @shown() != with_border(border) {
-      enter(@tab, "Border, in millimeters", "{border}")
+      enter(@tab, border_field, "{border}")
       @done.push(:an_edit)
       @undone.clear()
       return :an_edit

@@ -1,16 +1,14 @@
 import test_tabs { BrowserTab, css }
-import ../old_links { saved_by, saved_fingerprint }
-import ../visits { kept_codes, let_it_grow, open_kept, open_studio }
+import ../old_links
+import ../visits {
+  border_field, copied_query, enter, kept_codes, let_it_grow, open_kept, open_studio, pixels,
+  saved_by, saved_fingerprint,
+}
 
 with test_tabs
 
 const width_field = "Width of the block, in millimeters"
 const height_field = "Height of the block, in millimeters"
-
-pub fn enter(tab: BrowserTab, field: Str, typed: Str) {
-  tab.type(field, typed)
-  tab.press_in(field, "enter")
-}
 
 // What the fields say, which the caption has to say too.
 fn size(tab: BrowserTab) -> Text {
@@ -30,13 +28,6 @@ fn saved_sizes(tab: BrowserTab) -> List<(Int, Int)> {
   [(guide.width, guide.height), (print.width, print.height)]
 }
 
-pub fn copied_query(tab: BrowserTab) -> Text {
-  tab.click("Copy a link")
-  let_it_grow()
-  link = tab.copied() else panic("the link was copied")
-  link.cut('?').1 else panic("a link has a query")
-}
-
 test "a size is picked and turned, and Undo goes back to the first link and its guides" {
   set_time_limit(240s)
   tab = open_studio()
@@ -48,7 +39,7 @@ test "a size is picked and turned, and Undo goes back to the first link and its 
   expect saved_sizes(tab) == [(600, 900), (600, 900)]
 
   // The darkest ink is all along the foot, and nowhere along the top.
-  print = old_links.pixels(saved_by(tab, "Save the print", "finished-print.png"))
+  print = pixels(saved_by(tab, "Save the print", "finished-print.png"))
   expect not print[..600].has(0x1f2440ff) and print[899 * 600..].count(it => it == 0x1f2440ff) > 450
 
   tab.click("Undo")
@@ -148,7 +139,6 @@ test "a link gives a friend the same block and the same guides" {
 
 test "the block's and the border's fields read a number alike, and each is a step of its own" {
   set_time_limit(120s)
-  border_field = "Border, in millimeters"
   tab = open_studio()
   enter(tab, border_field, " 04 ")
   enter(tab, width_field, "0120")

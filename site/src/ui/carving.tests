@@ -2,7 +2,7 @@ import test_tabs { BrowserTab, css }
 import ../landscape/landscape
 import ../landscape/scene { Scene }
 import ../rules/block { first_block }
-import ../visits { color_at, let_it_grow, link_a, open_studio }
+import ../visits { color_at, let_it_grow, link_a, open_studio, show_stage }
 
 with test_tabs
 
@@ -71,7 +71,7 @@ test "the first stage says to print spares, the last that it's finished, and the
 
 // What a stage says to cut and to roll, which its sheet has to say too.
 fn cut_and_roll(tab: BrowserTab, stage: Int) -> List<Text> {
-  tab.click(css(".strip button:nth-child({stage})"))
+  show_stage(tab, stage)
   on_screen = tab.texts(css(".instructions li"))
   tab.click("Print all five guides")
   expect tab.texts(css("[data-stage='{stage}'] .instructions li")) == on_screen

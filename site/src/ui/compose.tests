@@ -1,7 +1,6 @@
 import test_tabs { css }
 import ../old_links
-import ./block_choice { copied_query }
-import ../visits { color_at, glance, let_it_grow, open_studio }
+import ../visits { color_at, copied_query, glance, hold_dial, knob, let_it_grow, open_studio }
 
 with test_tabs
 
@@ -29,15 +28,12 @@ test "a dial that counts things shows the count, and follows the arrow keys" {
 
 test "a dial is dragged, stops at its end, and stays put once it's let go" {
   tab = open_studio()
-  knob = css("[data-dial=mist] svg")
-  tab.point_at(knob, 0.0, 0.0)
-  tab.pointer_down()
-  tab.point_at(knob, 0.0, -32.0)
+  hold_dial(tab, :mist)
   expect tab.value("Mist") == "75"
-  tab.point_at(knob, -200.0, 0.0)
+  tab.point_at(knob(:mist), -200.0, 0.0)
   expect tab.value("Mist") == "0"
   tab.pointer_up()
-  tab.point_at(knob, 10.0, 0.0)
+  tab.point_at(knob(:mist), 10.0, 0.0)
   expect tab.value("Mist") == "0"
 }
 

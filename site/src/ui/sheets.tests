@@ -1,7 +1,7 @@
 import codec
 import test_tabs { BrowserTab, css, open_tab }
 import ../old_links
-import ../visits { color_at, kept_codes, let_it_grow, link_a, open_studio }
+import ../visits { color_at, hold_dial, kept_codes, let_it_grow, link_a, open_studio }
 
 with test_tabs
 
@@ -185,10 +185,7 @@ test "while the landscape is a draft or growing, the browser's Print says to wai
   expect printout(tab) == waiting
   let_it_grow()
 
-  knob = css("[data-dial=mist] svg")
-  tab.point_at(knob, 0.0, 0.0)
-  tab.pointer_down()
-  tab.point_at(knob, 0.0, -32.0)
+  hold_dial(tab, :mist)
   let_it_grow()
   expect printout(tab) == waiting
   tab.pointer_up()
