@@ -6,29 +6,21 @@ A page test can only act out a crash, so it can't show what the browser really h
 import time
 
 from chromium import open_site
+from visits import field, let_it_grow, set_field
 
-FIELD = """document.querySelector("[aria-label^=Border]")"""
-
-
-def set_border(tab, width):
-    tab.wait_for(f"""{{
-        {FIELD}.value = {width}
-        {FIELD}.dispatchEvent(new Event("input", {{ bubbles: true }}))
-        {FIELD}.dispatchEvent(new Event("change", {{ bubbles: true }}))
-    }}""")
-
+BORDER = "Border, in millimeters"
 
 with open_site("/") as tab:
-    tab.wait_for("document.querySelector('.strip') != null")
+    let_it_grow(tab)
     address = tab.wait_for("location.href")
 
     # Chromium writes the first change to disk after a few seconds, and then puts off the next.
-    set_border(tab, 4)
+    set_field(tab, BORDER, 4)
     time.sleep(12)
-    set_border(tab, 7)
+    set_field(tab, BORDER, 7)
     time.sleep(3)
     tab.kill()
 
     tab.start()
     tab.visit(address)
-    tab.wait_for(f"{FIELD}.value == 7")
+    tab.wait_for(f"{field(BORDER)}.value == 7")

@@ -63,10 +63,11 @@ class Tab:
             time.sleep(0.1)
         sys.exit(f"{script} only gave {reply}")
 
-    def click(self, selector):
+    def click(self, element):
+        """Clicks the element that this JavaScript finds, once it's there."""
         # The second frame comes after the canvases have been painted.
         self.wait_for(f"""new Promise(done => {{
-            document.querySelector("{selector}").click()
+            {element}.click()
             requestAnimationFrame(() => requestAnimationFrame(done))
         }})""")
 

@@ -8,7 +8,7 @@ import time
 
 from chromium import open_site
 from joining import DESIGN
-from pdfs import PAPER_INCHES, sheets_in
+from visits import press, press_print, printed, show_stage
 
 # This has every canvas that's on the page, whichever view drew it. A blank one has no hash.
 PICTURES = """Promise.all(Array.from(document.querySelectorAll("canvas"), async canvas => {
@@ -40,44 +40,39 @@ def check_pictures(tab, screen, count):
     assert after == before, f"these differ: {[it[0] for it in before if it not in after]}"
 
 
-def printed(tab):
-    return sheets_in(tab.print_to_pdf(*PAPER_INCHES["A4"]))
-
-
 def printed_by_button(tab):
-    tab.wait_for("window.print = () => {}, true")
-    tab.click(".toolbar .primary")
-    return printed(tab)
+    press_print(tab)
+    return printed(tab, "A4")
 
 
 # Chromium quits if its graphics stop too often, so each of these has a browser of its own.
 with open_site("/") as tab:
     check_pictures(tab, "Compose", 6)
-    tab.click(".strip button")
-    sheets = printed(tab)
+    show_stage(tab, 1)
+    sheets = printed(tab, "A4")
     check_pictures(tab, "Carve, and the sheets that were printed", 7 + 11)
-    assert printed(tab) == sheets and len(sheets) == 6, "the browser's Print differs"
-    tab.click(".takeaways .primary")
+    assert printed(tab, "A4") == sheets and len(sheets) == 6, "the browser's Print differs"
+    press(tab, "Print all five guides")
     assert printed_by_button(tab) == sheets, "the button's sheets differ"
-    tab.click(".toolbar button")
-    tab.click(".masthead button:nth-child(4)")
+    press(tab, "Close")
+    press(tab, "Kept prints")
     check_pictures(tab, "Kept prints", 7 + 11 + 1)
 
 with open_site(f"/?print=297x210_{DESIGN}") as tab:
-    tab.click(".strip button")
-    tab.click(".takeaways .primary")
+    show_stage(tab, 1)
+    press(tab, "Print all five guides")
     sheets = printed_by_button(tab)
     check_pictures(tab, "an A4 block's sheets, in their dialog", 7 + 21 + 21)
     assert printed_by_button(tab) == sheets and len(sheets) == 16, "the button's sheets differ"
-    tab.click(".toolbar button")
+    press(tab, "Close")
 
     # The browser takes a while to give a canvas back, and she may print before it has.
     restart_graphics(tab)
-    assert printed(tab) == sheets, "the sheets differ just after a restart"
+    assert printed(tab, "A4") == sheets, "the sheets differ just after a restart"
 
     # A hidden tab isn't told of the restart.
     tab.call_browser("Target.createTarget", url="about:blank")
     tab.wait_for("document.hidden")
     tab.call_browser("Browser.crashGpuProcess")
     tab.wait_for("document.querySelector('canvas').getContext('2d').isContextLost()")
-    assert printed(tab) == sheets, "the sheets differ in a hidden tab"
+    assert printed(tab, "A4") == sheets, "the sheets differ in a hidden tab"

@@ -4,6 +4,7 @@
 A page test can't do this, since it has no way to turn high contrast on.
 """
 from chromium import open_site
+from visits import press, show_stage
 
 
 def check_colors(tab, screen):
@@ -19,19 +20,18 @@ def check_colors(tab, screen):
 
 with open_site("/") as tab:
     tab.call("Emulation.setEmulatedMedia", features=[{"name": "forced-colors", "value": "active"}])
-    for screen, button in [
-        ("the printing", "figcaption > button"),
-        ("the Ink step", "[role=tab]:nth-child(2)"),
-        ("the Carve step", ".strip button"),
-    ]:
-        tab.click(button)
-        check_colors(tab, screen)
+    press(tab, "Watch it print")
+    check_colors(tab, "the printing")
+    press(tab, "Ink")
+    check_colors(tab, "the Ink step")
+    show_stage(tab, 1)
+    check_colors(tab, "the Carve step")
 
     legend = tab.wait_for("""Array.from(
         document.querySelectorAll(".legend .swatch"), it => getComputedStyle(it).backgroundColor
     ).join(" ")""")
     assert legend == "rgb(196, 43, 28) rgb(201, 194, 180) rgb(255, 255, 255)", legend
 
-    tab.click(".takeaways .primary")
+    press(tab, "Print all five guides")
     tab.wait_for("document.querySelector('.leaf') != null")
     check_colors(tab, "the sheets")

@@ -4,7 +4,7 @@ import json
 import re
 
 from chromium import open_site
-from pdfs import PAPER_INCHES, sheets_in
+from visits import button, let_it_grow, press, press_print, printed_on_each_paper, show_stage
 
 # Its inks have the longest names, and its link is nearly as long as one can be.
 DESIGN = (
@@ -18,7 +18,7 @@ TOLERANCE = 0.01
 SAVE_GUIDE = """new Promise(done => {
     HTMLAnchorElement.prototype.click = () => {}
     URL.createObjectURL = file => (done(file), "blob:")
-    document.querySelector(".takeaways button:nth-of-type(2)").click()
+    %s.click()
 }).then(createImageBitmap).then(png => {
     const pen = new OffscreenCanvas(png.width, png.height).getContext("2d")
     pen.drawImage(png, 0, 0)
@@ -26,7 +26,7 @@ SAVE_GUIDE = """new Promise(done => {
     const rgb = new Uint8Array(rgba.length / 4 * 3)
     for (let at = 0; at < rgb.length; at++) rgb[at] = rgba[at + Math.floor(at / 3)]
     return crypto.subtle.digest("SHA-256", rgb)
-}).then(hash => JSON.stringify(Array.from(new Uint8Array(hash))))"""
+}).then(hash => JSON.stringify(Array.from(new Uint8Array(hash))))""" % button("Save this guide")
 
 
 def pixels(millimeters):
@@ -93,20 +93,18 @@ def check_block(width, height, sheet_count, columns=1, design=DESIGN):
     """Returns the five joined guides."""
     print(f"Checking {width} x {height}", flush=True)
     with open_site(f"/?print={width}x{height}_{design}") as tab:
-        tab.wait_for("document.querySelector('.strip') != null")
-        printed = {paper: sheets_in(tab.print_to_pdf(*size)) for paper, size in PAPER_INCHES.items()}
+        let_it_grow(tab)
+        printed = printed_on_each_paper(tab)
         saved = []
         for stage in range(1, 6):
-            tab.click(f".strip button:nth-child({stage})")
+            show_stage(tab, stage)
             saved.append(bytes(json.loads(tab.wait_for(SAVE_GUIDE))))
 
-        tab.click(".takeaways .primary")
+        press(tab, "Print all five guides")
         said = tab.wait_for("document.querySelector('.toolbar p').textContent")
         assert re.match(f"{sheet_count} sheets ", said), said
-        tab.wait_for("window.print = () => {}, true")
-        tab.click(".toolbar .primary")
-        for paper, size in PAPER_INCHES.items():
-            assert sheets_in(tab.print_to_pdf(*size)) == printed[paper], "the routes differ"
+        press_print(tab)
+        assert printed_on_each_paper(tab) == printed, "the routes differ"
 
     for paper, sheets in printed.items():
         assert len(sheets) == sheet_count, f"there are {len(sheets)} sheets of {paper}"

@@ -1,11 +1,9 @@
 #!/usr/bin/env python3
 """Checks that on an A4 block, a border is on the joined guides' four edges and not along the join."""
 from joining import check_block
+from visits import FIRST_DESIGN
 
-DESIGN = (
-    "border10_3-1-1-2_66-80-40-45-50-60-70-55-65-50-70-30-60-0-55_rings_fine"
-    "_f4d58d-eba05f-c4574a-6b3a5b-1f2440_cream"
-)
+DESIGN = f"border10_{FIRST_DESIGN}"
 WIDTH, HEIGHT, BORDER = 6 * 297, 6 * 210, 6 * 10
 RAISED = bytes.fromhex("c9c2b4")
 

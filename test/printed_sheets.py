@@ -6,7 +6,7 @@ A page test can't do this, since it reads a canvas one point at a time and never
 import hashlib
 
 from chromium import open_site
-from pdfs import PAPER_INCHES, sheets_in
+from visits import press, printed_on_each_paper, set_field, show_stage
 
 # This is `wind` in site/src/old_links.tests, with its fingerprint and its paper and inks.
 LINK = (
@@ -26,9 +26,12 @@ WIDTH, HEIGHT = 1200, 900
 SYMBOLS = {"c9c2b4": "#", "c42b1c": "x", "e8664f": "x", "ffffff": "."}
 
 
-def pictures_by_page(pdf):
+def printed_pictures(tab):
     """Gives each page's pictures, as their RGB bytes and the four numbers that scale or turn them."""
-    return [[picture[:2] for picture in sheet.pictures] for sheet in sheets_in(pdf)]
+    return {
+        paper: [[picture[:2] for picture in sheet.pictures] for sheet in sheets]
+        for paper, sheets in printed_on_each_paper(tab).items()
+    }
 
 
 def symbols(rgb):
@@ -61,44 +64,36 @@ def check_pixels(on_screen, pages):
     assert pages[0][0][0] == b"".join(map(b"".join, paper)), "the guides don't print the cover"
 
 
-def printed(tab):
-    return {name: pictures_by_page(tab.print_to_pdf(*size)) for name, size in PAPER_INCHES.items()}
-
-
 def main():
     with open_site(f"/?print={LINK}") as tab:
         on_screen = []
         for stage in range(1, 6):
-            tab.click(f".strip button:nth-child({stage})")
+            show_stage(tab, stage)
             on_screen.append(tab.canvas_rgb(f".easel canvas[aria-label$='stage {stage}']"))
-        tab.click(".takeaways .primary")
+        press(tab, "Print all five guides")
         tab.wait_for("""document.querySelector("[data-stage='5'] > canvas[width]") != null""")
-        sheets = printed(tab)
+        sheets = printed_pictures(tab)
         for screen, button in [
-            ("the Carve step", ".toolbar button"),
-            ("the Ink step", "[role=tab]:nth-child(2)"),
-            ("the Compose step", "[role=tab]:nth-child(1)"),
-            ("the kept prints", ".masthead button:nth-child(4)"),
-            ("the question about removing one", "[aria-label='Remove print 1']"),
+            ("the Carve step", "Close"),
+            ("the Ink step", "Ink"),
+            ("the Compose step", "Compose"),
+            ("the kept prints", "Kept prints"),
+            ("the question about removing one", "Remove print 1"),
         ]:
-            tab.click(button)
-            assert printed(tab) == sheets, f"{screen} doesn't print as the six sheets"
+            press(tab, button)
+            assert printed_pictures(tab) == sheets, f"{screen} doesn't print as the six sheets"
 
         # A dial has moved, and hasn't been let go.
-        tab.wait_for("""{
-            const dial = document.querySelector("[aria-label=Mist]")
-            dial.value = 0
-            dial.dispatchEvent(new Event("input", { bubbles: true }))
-        }""")
-        assert printed(tab) == {"A4": [[]], "Letter": [[]]}, "a draft prints more than a line"
+        set_field(tab, "Mist", 0, events=["input"])
+        assert printed_pictures(tab) == {"A4": [[]], "Letter": [[]]}, "a draft prints more than a line"
     for name, pages in sheets.items():
         print(f"Checking the sheets on {name}", flush=True)
         check_sizes(pages)
         check_pixels(on_screen, pages)
 
     with open_site(f"/?print={WORDIEST_LINK}") as tab:
-        tab.click(".strip button")
-        for name, pages in printed(tab).items():
+        show_stage(tab, 1)
+        for name, pages in printed_pictures(tab).items():
             print(f"Checking the longest names on {name}", flush=True)
             check_sizes(pages)
 
