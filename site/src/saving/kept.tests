@@ -6,6 +6,7 @@ import ../visits {
   open_studio, print_sheets, remove_kept, save_guide, saved_fingerprint, set_border, store_print,
   with_bank, with_border,
 }
+import ./open_tabs { Deed, OpenTab }
 
 with test_tabs
 
@@ -132,85 +133,77 @@ test "opening the print that's on show changes nothing, so her own design is sti
   expect border_shown(open_studio()) == "7"
 }
 
-// The ticket's rules, for designs that are each known by their Bank dial.
-type Model { saved: Int? = none, kept: List<Int> = [] }
+// What each tab should show, and what should be saved and kept, by the rules in README.md.
+type Model { shown: List<Text>, before_turn: Text = "", saved: Text? = none, kept: List<Text> = [] }
 
-fn Model.keep(edit self, bank: Int) { @kept = [bank] + @kept.filter(other => other != bank) }
+fn Model.keep(edit self, code: Str) { @kept = [code] + @kept.filter(other => other != code) }
 
-fn Model.change(edit self, from: Int, to: Int) {
+fn Model.change(edit self, used: Int, to: Str) {
+  from = replace(edit @shown[used], to)
   if from == to { return }
   if @saved is some(saved) and saved != from and saved != to { @keep(saved) }
   @saved = to
 }
 
-fn Model.open(edit self, from: Int, to: Int) {
+fn Model.open(edit self, used: Int, to: Str) {
+  from = replace(edit @shown[used], to)
   if from == to { return }
   if @saved is some(saved) and not @kept.has(saved) { @keep(saved) }
   @saved = to
 }
 
-type Deed = turn | turn_and_undo | follow_link | reload | new_tab | save | print | open | remove
-type OpenTab { tab: BrowserTab, bank: Int }
-
-fn OpenTab.turn(edit self, to: Int, edit model: Model) {
-  @tab.click("Compose")
-  @tab.type("Bank", "{to}")
-  model.change(@bank, to)
-  @bank = to
+// `used` is the number of the tab that it's done in.
+fn Model.do(edit self, used: Int, deed: Deed) {
+  match deed {
+    :turn_bank(bank) => {
+      @before_turn = @shown[used]
+      @change(used, with_bank(bank))
+    }
+    :undo => @change(used, @before_turn)
+    :follow_link(code) => @shown[used] = code
+    :reload => {}
+    :new_tab => @shown[used] = @saved else with_bank(55)
+    :save_guide | :print_sheets => @keep(@shown[used])
+    :open_print(code) => @open(used, code)
+    :remove_print(code) => @kept.retain(other => other != code)
+    :enter_border(_) | :redo => panic("no errand has this deed")
+  }
 }
 
+type Errand = turn | turn_and_undo | follow_link | reload | new_tab | save | print | open | remove
+
 // `number` picks a setting or a print. There are few settings, so that the same designs come back.
-fn OpenTab.do(edit self, deed: Deed, number: Size, edit model: Model) {
-  bank = number % 5
-  match deed {
-    :turn => @turn(bank, edit model)
-    :turn_and_undo => {
-      before = @bank
-      @turn(before + 1, edit model)
-      @tab.click("Undo")
-      model.change(@bank, before)
-      @bank = before
-    }
-    :follow_link => {
-      @tab.visit("/?print={with_bank(bank)}")
-      @bank = bank
-    }
-    :reload => @tab.reload()
-    :new_tab => {
-      @tab.close()
-      self = OpenTab { tab: open_studio(), bank: model.saved else 55 }
-    }
-    :save | :print => {
-      if deed == :save { save_guide(@tab) } else { print_sheets(@tab) }
-      model.keep(@bank)
-    }
-    :open => if not model.kept.is_empty() {
-      index = number % model.kept.size
-      opened = model.kept[index]
-      open_kept(@tab, index + 1)
-      model.open(@bank, opened)
-      @bank = opened
-    }
-    :remove => if not model.kept.is_empty() {
-      index = number % model.kept.size
-      remove_kept(@tab, index + 1)
-      _ = model.kept.remove(index)
-    }
+fn Errand.deeds(self, number: Size, shown: Str, listed: [Text]) -> List<Deed> {
+  if listed.is_empty() and self is :open | :remove { return [] }
+  on_show = design.from_code(shown) else panic("the model has whole codes")
+  match self {
+    :turn => [:turn_bank(number % 5)]
+    :turn_and_undo => [:turn_bank(on_show.scene.woods.bank + 1), :undo]
+    :follow_link => [:follow_link(with_bank(number % 5))]
+    :reload => [:reload]
+    :new_tab => [:new_tab]
+    :save => [:save_guide]
+    :print => [:print_sheets]
+    :open => [:open_print(listed[number % listed.size])]
+    :remove => [:remove_print(listed[number % listed.size])]
   }
 }
 
 test "whatever is done in two tabs, both list just the prints that should be kept, latest first" {
   set_time_limit(300s)
-  var rng = random.new(each(0..3)), model = Model {}
-  var tabs = List.filled_by(2, _ => OpenTab { tab: open_studio(), bank: 55 })
-  var deeds = Deed.all.list() + [:turn, :turn, :turn, :open, :save]
-  rng.shuffle(edit deeds)
-  for deed in deeds {
-    edit used = tabs[rng.below(tabs.size)]
-    used.do(deed, rng.below(60), edit model)
-    used.tab.click("Compose")
-    expect used.tab.value("Bank") == "{used.bank}"
-    for it in tabs { expect kept_codes(it.tab) == model.kept.map(with_bank) }
+  var rng = random.new(each(0..3)), model = Model { shown: [with_bank(55)].repeat(2) }
+  var tabs = List.filled_by(2, _ => OpenTab())
+  var errands = Errand.all.list() + [:turn, :turn, :turn, :open, :save]
+  rng.shuffle(edit errands)
+  for errand in errands {
+    used = rng.below(tabs.size)
+    for deed in errand.deeds(rng.below(60), model.shown[used], model.kept) {
+      tabs[used].do(deed)
+      model.do(used, deed)
+    }
+
+    expect tabs.map(it => it.shown()) == model.shown
+    for it in tabs { expect kept_codes(it.tab) == model.kept }
   }
 }
 

@@ -1,6 +1,7 @@
 import random
-import test_tabs { BrowserTab, css }
-import ../visits { glance, let_it_grow, open_studio }
+import test_tabs { css }
+import ../visits { glance, let_it_grow, open_studio, with_bank }
+import ./open_tabs { Deed, OpenTab }
 
 with test_tabs
 
@@ -47,31 +48,31 @@ test "a tab that has changed nothing keeps its design through a reload too" {
   expect tab.value("Bank") == "55"
 }
 
-// Each design here is known by its Bank dial, and every change gives that a new setting.
-type OpenTab { tab: BrowserTab, bank: Int }
-
 test "each tab keeps its design until it's changed there, and a new tab has the last one changed" {
   set_time_limit(240s)
-  var rng = random.new(each(0..4)), last_changed = 55
-  var tabs = List.filled_by(3, _ => OpenTab { tab: open_studio(), bank: last_changed })
-  for new_bank in 0..16 {
-    edit used = tabs[rng.below(tabs.size)]
-    match rng.below(6) {
-      0 | 1 => {
-        used.tab.type("Bank", "{new_bank}")
-        (used.bank, last_changed) = (new_bank, new_bank)
-      }
-      2 => {
-        used.tab.close()
-        used = OpenTab { tab: open_studio(), bank: last_changed }
-      }
-      3 => {
-        used.tab.visit("/?print={Design {}.code().replace("-55_", "-{new_bank}_")}")
-        used.bank = new_bank
-      }
-      else => used.tab.reload()
+  var rng = random.new(each(0..4)), last_changed = with_bank(55)
+  var tabs = List.filled_by(3, _ => OpenTab()), expected = [last_changed].repeat(3)
+
+  // Every change and every link has a new setting, so no design can be taken for another.
+  for bank in 0..16 {
+    deeds: List<Deed> = [
+      :turn_bank(bank),
+      :turn_bank(bank),
+      :new_tab,
+      :follow_link(with_bank(bank)),
+      :reload,
+      :reload,
+    ]
+
+    (used, deed) = (rng.below(tabs.size), deeds[rng.below(deeds.size)])
+    tabs[used].do(deed)
+    match deed {
+      :turn_bank(_) => (expected[used], last_changed) = (with_bank(bank), with_bank(bank))
+      :follow_link(code) => expected[used] = code
+      :new_tab => expected[used] = last_changed
+      else => {}
     }
 
-    expect tabs.map(it => it.tab.value("Bank")) == tabs.map(it => "{it.bank}")
+    expect tabs.map(it => it.shown()) == expected
   }
 }
