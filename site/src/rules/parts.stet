@@ -17,8 +17,10 @@ pub fn Part.width(self) -> Int { @right - @left }
 
 pub fn Part.height(self) -> Int { @bottom - @top }
 
-// `parts` is empty if each guide fits whole beside its instructions.
 pub data Layout { way: Way, parts: List<Part> }
+
+// Whether each guide fits whole beside its instructions, and so has no parts.
+pub fn Layout.is_whole(self) -> Bool { @parts.is_empty() }
 
 // There's a cover, and each stage has its instructions and its parts.
 pub fn Layout.sheet_count(self) -> Int { 1 + ink_count * (1 + @parts.size) }

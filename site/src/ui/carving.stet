@@ -9,7 +9,7 @@ import ../saving/kept
 import ../studio
 import ../tour
 import ./canvas { Canvas }
-import ./guide { Instructions }
+import ./guide { Instructions, PaperAfter, paper_after_title }
 import ./inking { Swatch }
 import ./sheets { SheetCount, Sheets }
 
@@ -38,16 +38,13 @@ pub view CarvePanel(plan: Plan) {
     <Instructions plan={plan} stage={tour.stage}/>
   </section>
   <section class="group">
-    <header><h2>"Your paper afterward"</h2></header>
+    <header><h2>{paper_after_title}</h2></header>
     <div
       class="proof"
       style.--shape={canvas.shape(plan.width, plan.height)}
       style.background-color="{studio.colors[0].color()}"
     >
-      <Canvas
-        image={pictures.print(plan.shrunk(2), tour.stage, studio.colors)}
-        label="The paper after stage {tour.stage}"
-      />
+      <PaperAfter plan={plan} stage={tour.stage}/>
     </div>
   </section>
   <Takeaways plan={plan}/>

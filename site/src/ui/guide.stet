@@ -1,4 +1,4 @@
-// The parts of a carving guide, which the screen and the printed sheets share.
+// A stage's guide and all that goes with it, which the screen and the printed sheets share.
 import ../ink_notes
 import ../pictures
 import ../rules/inks { ink_count }
@@ -11,6 +11,25 @@ import ./inking { Swatch }
 
 pub view GuideCanvas(plan: Plan, stage: Stage) {
   <Canvas image={pictures.guide(plan, stage)} label="The mirrored carving guide for stage {stage}"/>
+}
+
+pub view StageTitle(stage: Stage) {
+  live ink = studio.colors[stage]
+
+  <Swatch color={@ink}/>
+  "Stage {stage} of {ink_count}: {ink_notes.name(@ink)}"
+}
+
+// She measures this, to be sure that a guide was printed at its real size.
+pub view Ruler() { <span class="ruler">"Check: 5 cm"</span> }
+
+pub const paper_after_title = "Your paper afterward"
+
+pub view PaperAfter(plan: Plan, stage: Stage) {
+  <Canvas
+    image={pictures.print(plan.shrunk(2), stage, studio.colors)}
+    label="The paper after stage {stage}"
+  />
 }
 
 table meaning(surface: Surface) -> Str {

@@ -8,7 +8,7 @@ svg { position: absolute; top: 0; width: 100%; height: auto; overflow: visible; 
 
 header { display: flex; flex-wrap: wrap; align-items: center; gap: 1mm 5mm; font-size: 12pt; }
 header h2 { display: flex; align-items: center; gap: 2mm; margin: 0; font-size: inherit; }
-header .ruler { margin-inline-start: auto; font-size: 9.5pt; }
+header :global(.ruler) { margin-inline-start: auto; font-size: 9.5pt; }
 
 /* The marks and the word "Top" are in this margin, where they hide nothing. */
 .gutter { position: relative; box-sizing: content-box; max-width: calc(var(--width) * 1mm); padding: 4mm; }

@@ -3,12 +3,12 @@ import ../ink_notes
 import ../pictures { Image }
 import ../rules/block { Block }
 import ../rules/inks { ink_count }
-import ../rules/parts { Edge, Mark, Part }
+import ../rules/parts { Edge, Layout, Mark, Part }
 import ../rules/plan { Plan }
 import ../rules/stages { Stage }
 import ../studio
 import ./canvas { Canvas }
-import ./inking { Swatch }
+import ./guide { Ruler, StageTitle }
 
 pub view HowToJoin(part_count: Int) {
   <h3>"Joining the parts"</h3>
@@ -25,11 +25,11 @@ pub view HowToJoin(part_count: Int) {
   </p>
 }
 
-pub view PartMap(plan: Plan, stage: Stage, block: Block, all: [Part]) {
+pub view PartMap(plan: Plan, stage: Stage, block: Block, layout: Layout) {
   <figure class="map">
     <Canvas image={pictures.guide(plan.shrunk(3), stage)} label="A map of stage {stage}'s parts"/>
     <svg viewBox="0 0 {block.width} {block.height}">
-      for index, part in all key index {
+      for index, part in layout.parts key index {
         (x, y) = ((part.left + part.right) / 2, (part.top + part.bottom) / 2)
         <rect x={part.left} y={part.top} width={part.width()} height={part.height()}/>
         <circle cx={x} cy={y} r="16"/>
@@ -41,19 +41,19 @@ pub view PartMap(plan: Plan, stage: Stage, block: Block, all: [Part]) {
 }
 
 // The parts are cut from one picture, so they have just the pixels of the guide that's saved.
-fn cut_up(whole: Image, all: [Part]) -> List<Image> {
-  all.map(part => pictures.cropped(whole, part))
+fn cut_up(whole: Image, layout: Layout) -> List<Image> {
+  layout.parts.map(part => pictures.cropped(whole, part))
 }
 
-pub view PartSheets(plan: Plan, stage: Stage, block: Block, all: [Part]) {
-  live images = cut_up(pictures.guide(plan, stage), all)
+pub view PartSheets(plan: Plan, stage: Stage, block: Block, layout: Layout) {
+  live images = cut_up(pictures.guide(plan, stage), layout)
 
-  for index, part in all key index {
+  for index, part in layout.parts key index {
     <PartSheet
       image={@images[index]}
       stage={stage}
       part={part}
-      number="{index + 1} of {all.size}"
+      number="{index + 1} of {layout.parts.size}"
       marks={parts.marks(block, part)}
     />
   }
@@ -63,8 +63,6 @@ pub view PartSheets(plan: Plan, stage: Stage, block: Block, all: [Part]) {
 const tallest_below_heading = 240
 
 view PartSheet(image: Image, stage: Stage, part: Part, number: Str, marks: [Mark]) {
-  live ink = studio.colors[stage]
-
   <article
     class="leaf part light"
     class.tall={part.height() > tallest_below_heading}
@@ -72,9 +70,9 @@ view PartSheet(image: Image, stage: Stage, part: Part, number: Str, marks: [Mark
     style.--height={part.height()}
   >
     <header>
-      <h2><Swatch color={@ink}/>"Stage {stage} of {ink_count}: {ink_notes.name(@ink)}"</h2>
+      <h2><StageTitle stage={stage}/></h2>
       <b>"Part {number}"</b>
-      <span class="ruler">"Check: 5 cm"</span>
+      <Ruler/>
     </header>
     <div class="gutter">
       <span class="top">"↑ Top"</span>

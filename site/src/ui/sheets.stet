@@ -7,14 +7,16 @@ import ../ink_notes
 import ../pictures
 import ../rules/block { Block }
 import ../rules/inks { ink_count }
-import ../rules/parts { Part }
+import ../rules/parts { Layout }
 import ../rules/plan { Plan }
 import ../rules/stages { Stage }
 import ../saving/kept
 import ../saving/links
 import ../studio
 import ./canvas { Canvas }
-import ./guide { GuideCanvas, Instructions, Legend }
+import ./guide {
+  GuideCanvas, Instructions, Legend, PaperAfter, Ruler, StageTitle, paper_after_title,
+}
 import ./inking { Swatch }
 import ./part_sheets { HowToJoin, PartMap, PartSheets }
 
@@ -68,22 +70,26 @@ view Leaves() {
     <div
       class="leaves"
       class.portrait={layout.way == :upright}
-      class.divided={not layout.parts.is_empty()}
+      class.divided={not layout.is_whole()}
       style.--width={block.width}
       style.--height={block.height}
     >
-      <Cover plan={plan} block={block} part_count={layout.parts.size}/>
-      for stage in 1..=ink_count {
-        <StageSheet plan={plan} stage={Stage(stage)} block={block} all={layout.parts}/>
-        if not layout.parts.is_empty() {
-          <PartSheets plan={plan} stage={Stage(stage)} block={block} all={layout.parts}/>
+      if layout.is_whole() {
+        <Cover plan={plan} block={block}></Cover>
+        for stage in 1..=ink_count { <WholeSheet plan={plan} stage={Stage(stage)}/> }
+      } else {
+        <Cover plan={plan} block={block}><HowToJoin part_count={layout.parts.size}/></Cover>
+        for stage in 1..=ink_count {
+          <MapSheet plan={plan} stage={Stage(stage)} block={block} layout={layout}/>
+          <PartSheets plan={plan} stage={Stage(stage)} block={block} layout={layout}/>
         }
       }
     </div>
   }
 }
 
-view Cover(plan: Plan, block: Block, part_count: Int) {
+// Its children are any more advice, which goes last in the margin.
+view Cover(plan: Plan, block: Block, children: view()) {
   live border = studio.current.real_border()
 
   <article class="leaf cover light">
@@ -106,7 +112,7 @@ view Cover(plan: Plan, block: Block, part_count: Int) {
         "Tape down one corner for the block and another for the paper, so that every ink lands in the same place."
       </p>
       <p>"Where a corner or a point is too narrow for the gouge, round it off."</p>
-      if part_count > 0 { <HowToJoin part_count={part_count}/> }
+      children()
     </div>
     <div class="foot">
       "This is the finished print, so don't carve from it. To open it again, type this link, and then "
@@ -116,39 +122,39 @@ view Cover(plan: Plan, block: Block, part_count: Int) {
   </article>
 }
 
-view StageSheet(plan: Plan, stage: Stage, block: Block, all: [Part]) {
-  live ink = studio.colors[stage]
-
-  <article
-    class="leaf light"
-    class.whole={all.is_empty()}
-    class.mapped={not all.is_empty()}
-    data-stage="{stage}"
-  >
-    <h2><Swatch color={@ink}/>"Stage {stage} of {ink_count}: {ink_notes.name(@ink)}"</h2>
-    if all.is_empty() {
-      <GuideCanvas plan={plan} stage={stage}/>
-    } else {
-      <PartMap plan={plan} stage={stage} block={block} all={all}/>
-    }
-    <div class="margin">
-      <Instructions plan={plan} stage={stage}/>
-      <h3>"Your paper afterward"</h3>
-      <Canvas
-        image={pictures.print(plan.shrunk(2), stage, studio.colors)}
-        label="The paper after stage {stage}"
-      />
-    </div>
+// A stage's instructions, beside its whole guide.
+view WholeSheet(plan: Plan, stage: Stage) {
+  <article class="leaf light whole" data-stage="{stage}">
+    <h2><StageTitle stage={stage}/></h2>
+    <GuideCanvas plan={plan} stage={stage}/>
+    <StageMargin plan={plan} stage={stage}/>
     <div class="foot">
       <Legend/>
-      if all.is_empty() {
-        <span>"Mirrored, so trace it face up."</span>
-        <span class="ruler">"Check: 5 cm"</span>
-      } else {
-        <span>
-          "The guide follows, in {all.size.with_noun("part", "parts")}. It's mirrored, so trace it face up."
-        </span>
-      }
+      <span>"Mirrored, so trace it face up."</span>
+      <Ruler/>
     </div>
   </article>
+}
+
+// A stage's instructions, beside a map of the parts that follow.
+view MapSheet(plan: Plan, stage: Stage, block: Block, layout: Layout) {
+  part_count = layout.parts.size.with_noun("part", "parts")
+
+  <article class="leaf light mapped" data-stage="{stage}">
+    <h2><StageTitle stage={stage}/></h2>
+    <PartMap plan={plan} stage={stage} block={block} layout={layout}/>
+    <StageMargin plan={plan} stage={stage}/>
+    <div class="foot">
+      <Legend/>
+      <span>"The guide follows, in {part_count}. It's mirrored, so trace it face up."</span>
+    </div>
+  </article>
+}
+
+view StageMargin(plan: Plan, stage: Stage) {
+  <div class="margin">
+    <Instructions plan={plan} stage={stage}/>
+    <h3>{paper_after_title}</h3>
+    <PaperAfter plan={plan} stage={stage}/>
+  </div>
 }
