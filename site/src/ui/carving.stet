@@ -10,8 +10,8 @@ import ../studio
 import ../tour
 import ./canvas { Canvas }
 import ./guide { Instructions, PaperAfter, paper_after_title }
-import ./inking { Swatch }
 import ./sheets { SheetCount, Sheets }
+import ./swatch { Swatch }
 
 pub view CarvePanel(plan: Plan) {
   <section class="group">

@@ -7,7 +7,7 @@ import ../rules/shares
 import ../rules/stages { Stage, Surface }
 import ../studio
 import ./canvas { Canvas }
-import ./inking { Swatch }
+import ./swatch { Swatch }
 
 pub view GuideCanvas(plan: Plan, stage: Stage) {
   <Canvas image={pictures.guide(plan, stage)} label="The mirrored carving guide for stage {stage}"/>

@@ -4,16 +4,13 @@ import ../ink_notes
 import ../rules/inks { Rgb }
 import ../shelf { InkSet, Paper }
 import ../studio
+import ./swatch { Swatch }
 
 pub view InksPanel() {
   <InkSets/>
   <OwnInks/>
   <PrintingOrder/>
   <Papers/>
-}
-
-pub view Swatch(color: Rgb) {
-  <span class="swatch" style.background-color="{color.color()}"></span>
 }
 
 view InkSets() {

@@ -17,8 +17,8 @@ import ./canvas { Canvas }
 import ./guide {
   GuideCanvas, Instructions, Legend, PaperAfter, Ruler, StageTitle, paper_after_title,
 }
-import ./inking { Swatch }
 import ./part_sheets { HowToJoin, PartMap, PartSheets }
+import ./swatch { Swatch }
 
 // Sheets are only drawn for paper once they're asked for, or they would slow every change.
 var sent_to_print: Design? = none
