@@ -36,61 +36,36 @@ pub view BlockChoice() {
         "Turn the block"
       </button>
     </div>
-    <BorderField/>
+    <BorderChoice/>
   </section>
 }
 
 view SideField(label: Str, side: Side, on.enter: Side) {
-  // The refusal is a toast, since leaving the field for another step takes the field away.
-  fn enter(typed: Str) {
-    if read_side(typed.trim()) is some(entered) {
-      on.enter(entered)
-    } else {
-      toasts.show(
-        "The block's {label.lower_ascii()} has to be in whole millimeters, from {shortest_side} to {longest_side}.",
-        kind: :warning,
-      )
-    }
-  }
-
-  <label>
-    {label}
-    <input
-      inputmode="numeric"
-      autocomplete="off"
-      aria-label="{label} of the block, in millimeters"
-      value="{side}"
-      on.change={enter(value)}
-    />
-  </label>
+  <MillimeterField
+    label={label}
+    full_label="{label} of the block"
+    length={side}
+    parse={read_side}
+    subject="The block's {label.lower_ascii()}"
+    range="{shortest_side} to {longest_side}"
+    on.enter={on.enter(value)}
+  />
 }
 
-view BorderField() {
+view BorderChoice() {
   live asked = studio.current.border
   live real = studio.current.real_border()
 
-  fn enter(typed: Str) {
-    if read_border(typed.trim()) is some(entered) {
-      studio.choose_border(entered)
-    } else {
-      toasts.show(
-        "The border has to be in whole millimeters, from 0 to {widest_border}.",
-        kind: :warning,
-      )
-    }
-  }
-
   <div class="sides">
-    <label>
-      "Border"
-      <input
-        inputmode="numeric"
-        autocomplete="off"
-        aria-label="Border, in millimeters"
-        value="{@asked}"
-        on.change={enter(value)}
-      />
-    </label>
+    <MillimeterField
+      label="Border"
+      full_label="Border"
+      length={@asked}
+      parse={read_border}
+      subject="The border"
+      range="0 to {widest_border}"
+      on.enter={studio.choose_border(value)}
+    />
     <span>"mm"</span>
     <span class="border-note" role="status">
       if @real > @asked {
@@ -100,4 +75,36 @@ view BorderField() {
       }
     </span>
   </div>
+}
+
+// If `parse` won't take what she types, she's told the `subject`'s `range`, and `length` comes
+// back.
+view MillimeterField<T: Copy + Owned>(
+  label: Str,
+  full_label: Str,
+  length: Int,
+  parse: fn(Str) -> T?,
+  subject: Str,
+  range: Str,
+  on.enter: T,
+) {
+  // The refusal is a toast, since leaving the field for another step takes the field away.
+  fn enter(typed: Str) {
+    if parse(typed.trim()) is some(entered) {
+      on.enter(entered)
+    } else {
+      toasts.show("{subject} has to be in whole millimeters, from {range}.", kind: :warning)
+    }
+  }
+
+  <label>
+    {label}
+    <input
+      inputmode="numeric"
+      autocomplete="off"
+      aria-label="{full_label}, in millimeters"
+      value="{length}"
+      on.change={enter(value)}
+    />
+  </label>
 }
