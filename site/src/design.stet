@@ -2,9 +2,10 @@
 import ./dials { Dial, Layer }
 import ./landscape/landscape { Tool }
 import ./landscape/scene { Percent, Scene, Seed, SkyCut }
+import ./pictures
 import ./rules/block { Block, first_block, read_side }
 import ./rules/border { Border, read_border }
-import ./rules/inks { Pots, Rgb, ink_count }
+import ./rules/inks { InkOrder, Pots, Rgb, ink_count }
 import ./shelf { InkSet, Paper }
 
 pub data Design {
@@ -19,11 +20,16 @@ pub data Design {
 
 pub fn Design.real_border(self) -> Border { @tool.real_border(@border) }
 
+pub fn Design.ink_order(self) -> InkOrder { InkOrder(@pots) }
+
+// The color of each tone, starting with the bare paper.
+pub fn Design.colors(self) -> List<Rgb> { pictures.tone_colors(Rgb(@paper.code), @ink_order()) }
+
 // People keep these codes, so the order of the parts and of the dials mustn't change.
 //
-// The first block's size is left out, as it always was. Any other comes first, since a code that
-// had lost it from its end would be a whole code for the wrong block. A border comes next, for the
-// same reason, and is left out if there's none.
+// The first block's size is left out, since old links don't have it. Any other comes first, since a
+// code that had lost it from its end would be a whole code for the wrong block. A border comes
+// next, for the same reason, and is left out if there's none.
 pub fn Design.code(self) -> Text {
   seeds = "{@scene.sky.seed}-{@scene.hills.seed}-{@scene.water.seed}-{@scene.woods.seed}"
   settings = Dial.all.map(dial => "{dials.setting(@scene, dial)}").join("-")

@@ -1,14 +1,13 @@
 // The design that's being worked on, and the landscape that has been grown from it.
-import worker
 import extra/undo
 import ./design { Design }
 import ./dials { Dial, Layer }
+import ./growing { Request }
 import ./landscape/landscape { Landscape, Quality, Tool }
 import ./landscape/scene { Percent, Scene, Seed, SkyCut, seed_count }
-import ./pictures
 import ./rules/block { Block }
 import ./rules/border { Border }
-import ./rules/inks { InkOrder, Rgb }
+import ./rules/inks { Rgb }
 import ./saving/autosave
 import ./saving/moves { Move }
 import ./shelf { InkSet, Paper }
@@ -28,18 +27,11 @@ var history = undo.History<Stop>.new()
 pub live can_undo = @history.can_undo()
 pub live can_redo = @history.can_redo()
 
-pub live ink_order = InkOrder(@current.pots)
-pub live colors = pictures.tone_colors(Rgb(@current.paper.code), @ink_order)
+pub live ink_order = @current.ink_order()
+pub live colors = @current.colors()
 
-data Request { scene: Scene, block: Block, border: Border, tool: Tool, quality: Quality }
-
-live wanted = Request {
-  scene: @current.scene,
-  block: @current.block,
-  border: @current.border,
-  tool: @current.tool,
-  quality: if @current.scene == @settled.design.scene { :finished } else { :draft },
-}
+live quality: Quality = if @current.scene == @settled.design.scene { :finished } else { :draft }
+live wanted = growing.request_for(@current, @quality)
 
 pub var grown: Landscape? = none
 var grown_for: Request? = none
@@ -54,13 +46,9 @@ task grow {
   loop {
     await until @grown_for != @wanted
     request = @wanted
-    @grown = await worker.run(() => landscape_for(request)) else landscape_for(request)
+    @grown = await growing.grow(request)
     @grown_for = request
   }
-}
-
-fn landscape_for(request: Request) -> Landscape {
-  landscape.grow(request.scene, request.block, request.border, request.tool, request.quality)
 }
 
 // Shows the last of these designs, if there are any. Undo goes back through the others.

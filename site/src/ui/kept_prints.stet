@@ -1,12 +1,11 @@
 // The list of kept prints, to open or remove.
 import icons { Icon }
 import locale
-import worker
 import widgets/dialog
 import ../design { Design }
-import ../landscape/landscape
+import ../growing
 import ../pictures
-import ../rules/inks { InkOrder, Rgb, ink_count }
+import ../rules/inks { ink_count }
 import ../rules/plan { Plan }
 import ../saving/kept
 import ../saving/kept_order { KeptPrint }
@@ -81,13 +80,13 @@ view Row(print: KeptPrint, place: Int, on.open) {
 view Thumbnail(chosen: Design, label: Str) {
   var plan: Plan? = none
 
-  live colors = pictures.tone_colors(Rgb(chosen.paper.code), InkOrder(chosen.pots))
+  live colors = chosen.colors()
 
   task grow {
     restart on chosen
 
-    wanted = chosen
-    @plan = await worker.run(() => draft_of(wanted)) else draft_of(wanted)
+    draft = await growing.grow(growing.request_for(chosen, :draft))
+    @plan = draft.plan
   }
 
   <div class="slot" style.--shape={canvas.shape(chosen.block.width, chosen.block.height)}>
@@ -97,8 +96,4 @@ view Thumbnail(chosen: Design, label: Str) {
       }
     </div>
   </div>
-}
-
-fn draft_of(chosen: Design) -> Plan {
-  landscape.grow(chosen.scene, chosen.block, chosen.border, chosen.tool, :draft).plan
 }
