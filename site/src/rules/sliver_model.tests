@@ -53,7 +53,7 @@ fn thin_piece(plan: Plan, wide: Set<Pixel>, start: Pixel) -> Set<Pixel> {
   piece
 }
 
-fn border_length(plan: Plan, piece: Set<Pixel>, tone: Int) -> Int {
+fn boundary_length(plan: Plan, piece: Set<Pixel>, tone: Int) -> Int {
   var length = 0
   for pixel in piece {
     length += beside(pixel).count(next => not piece.has(next) and tone_at(plan, next) == tone)
@@ -69,7 +69,7 @@ pub fn cleaned(before: Plan, tool_width: Int) -> Plan {
     piece = thin_piece(plan, wide, start)
     own = tone_at(plan, start)
     ranked =
-      [0, 1, 2, 3, 4, 5].sorted_by(tone => (border_length(plan, piece, tone), own == tone, tone))
+      [0, 1, 2, 3, 4, 5].sorted_by(tone => (boundary_length(plan, piece, tone), own == tone, tone))
     for (x, y) in piece {
       seen.add((x, y))
       plan.tones[y * before.width + x] = u8(ranked[5])
@@ -119,8 +119,8 @@ pub fn first_sliver(plan: Plan, wide: Set<Pixel>) -> Pixel? {
   for start in all_pixels(plan.width, plan.height) {
     if wide.has(start) or seen.has(start) { continue }
     piece = thin_piece(plan, wide, start)
-    own_border = border_length(plan, piece, tone_at(plan, start) else panic("it's in the plan"))
-    if [0, 1, 2, 3, 4, 5].any(tone => border_length(plan, piece, tone) > own_border) {
+    own_boundary = boundary_length(plan, piece, tone_at(plan, start) else panic("it's in the plan"))
+    if [0, 1, 2, 3, 4, 5].any(tone => boundary_length(plan, piece, tone) > own_boundary) {
       return start
     }
 

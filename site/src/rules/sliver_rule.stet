@@ -41,8 +41,9 @@ pub spec fn is_piece(plan: Plan, tool_width: Int, pixels: [Int], own: Tone) -> B
   }
 }
 
-// How many sides of these pixels face another pixel that has this tone.
-pub spec fn border(plan: Plan, pixels: [Int], tone: Tone) -> Int {
+// How many sides of these pixels face another pixel that has this tone. SPEC.md calls this their
+// border, but in the code that word is kept for the block's dark rim.
+pub spec fn boundary(plan: Plan, pixels: [Int], tone: Tone) -> Int {
   opaque
 
   pixels.sum(
@@ -50,10 +51,10 @@ pub spec fn border(plan: Plan, pixels: [Int], tone: Tone) -> Int {
   )
 }
 
-// A sliver is a piece that has a longer border with some other tone than with its own.
+// A sliver is a piece that has a longer boundary with some other tone than with its own.
 pub spec fn is_sliver(plan: Plan, tool_width: Int, pixels: [Int], own: Tone) -> Bool {
   is_piece(plan, tool_width, pixels, own)
-    and any other: Tone { border(plan, pixels, other) > border(plan, pixels, own) }
+    and any other: Tone { boundary(plan, pixels, other) > boundary(plan, pixels, own) }
 }
 
 pub spec fn has_no_sliver(plan: Plan, tool_width: Int) -> Bool {
@@ -64,14 +65,14 @@ pub spec fn has_no_sliver(plan: Plan, tool_width: Int) -> Bool {
   }
 }
 
-// No tone has a longer border with these pixels, and no darker one has as long a border.
-pub spec fn has_longest_border(plan: Plan, pixels: [Int], tone: Tone) -> Bool {
-  longest = border(plan, pixels, tone)
+// No tone has a longer boundary with these pixels, and no darker one has as long a boundary.
+pub spec fn has_longest_boundary(plan: Plan, pixels: [Int], tone: Tone) -> Bool {
+  longest = boundary(plan, pixels, tone)
   every other: Tone {
     if other > tone {
-      border(plan, pixels, other) < longest
+      boundary(plan, pixels, other) < longest
     } else {
-      border(plan, pixels, other) <= longest
+      boundary(plan, pixels, other) <= longest
     }
   }
 }
@@ -84,7 +85,7 @@ pub spec fn is_repainted(before: Plan, after: Plan, pixels: [Int], tone: Tone) -
     }
 }
 
-// One whole sliver has taken the tone with which it shares the longest border, and that's all.
+// One whole sliver has taken the tone with which it shares the longest boundary, and that's all.
 pub spec fn is_join(before: Plan, after: Plan, tool_width: Int) -> Bool {
   opaque
 
@@ -92,7 +93,7 @@ pub spec fn is_join(before: Plan, after: Plan, tool_width: Int) -> Bool {
     any own: Tone {
       any tone: Tone {
         is_sliver(before, tool_width, pixels, own)
-          and has_longest_border(before, pixels, tone)
+          and has_longest_boundary(before, pixels, tone)
           and is_repainted(before, after, pixels, tone)
       }
     }

@@ -2,13 +2,13 @@
 //
 // A pixel is thin if the tool's tip can't cover it without straying onto another tone, and a piece
 // is a connected patch of thin pixels of one tone. Every sharp corner is such a piece, since the
-// tip is round. A corner's longest border is with the wide shape that it belongs to, so it stays.
-// Any other piece is a sliver, and joins the tone with which it shares the longest border.
+// tip is round. A corner's longest boundary is with the wide shape that it belongs to, so it stays.
+// Any other piece is a sliver, and joins the tone with which it shares the longest boundary.
 import ./footprint { Area, Footprint }
 import ./plan { Plan, Tone, tone_count }
 import ./sliver_rule {
-  beside, border, follows_by_joins, has_no_sliver, is_connected, is_piece, is_repainted, is_sliver,
-  is_thin,
+  beside, boundary, follows_by_joins, has_no_sliver, is_connected, is_piece, is_repainted,
+  is_sliver, is_thin,
 }
 import ./wideness { Disc, covers, is_wide_at, keeps_wide, lies_on_tone, marks_wide }
 
@@ -19,15 +19,15 @@ part proofs/pieces
 // `outline` has the tone that lies beyond each unit of the piece's edge.
 type Piece { pixels: List<Int>, outline: List<Tone> }
 
-// A join replaces the piece's longest border with a shorter one, so the total length of the plan's
-// borders falls each time, and this loop has to end.
+// A join replaces the piece's longest boundary with a shorter one, so the total length of the
+// plan's boundaries falls each time, and this loop has to end.
 pub fn without_slivers(take plan: Plan, tool_width: Int) -> Plan {
   require tool_width >= 1
   claim terminates
   claim result.width == old plan.width and result.height == old plan.height
   claim has_no_sliver(result, tool_width)
 
-  // All that happens is that slivers, one at a time, join the tone of their longest border.
+  // All that happens is that slivers, one at a time, join the tone of their longest boundary.
   claim follows_by_joins(old plan, result, tool_width)
 
   // Nothing that's as wide as the tool is changed.
@@ -42,7 +42,7 @@ pub fn without_slivers(take plan: Plan, tool_width: Int) -> Plan {
   )
   proof sliver_rule.no_joins_yet(plan, tool_width)
   while join_each_sliver(edit plan, tip, edit is_wide) {
-    decreases total_border(plan)
+    decreases total_boundary(plan)
   }
 
   plan
@@ -54,7 +54,7 @@ fn join_each_sliver(edit plan: Plan, tip: Footprint, edit is_wide: [Bool]) -> Bo
   claim marks_wide(is_wide, plan, tip.diameter) and keeps_wide(old plan, plan, tip.diameter)
   claim follows_by_joins(old plan, plan, tip.diameter)
   claim if result {
-    total_border(plan) < total_border(old plan)
+    total_boundary(plan) < total_boundary(old plan)
   } else {
     has_no_sliver(plan, tip.diameter)
   }
@@ -63,7 +63,7 @@ fn join_each_sliver(edit plan: Plan, tip: Footprint, edit is_wide: [Bool]) -> Bo
   var found_from = List.filled(plan.tones.size, i32(-1))
   proof sliver_rule.no_joins_yet(plan, tip.diameter)
   for start in 0..plan.tones.size {
-    invariant total_border(plan) + (if has_joined { 1 } else { 0 }) <= total_border(old plan)
+    invariant total_boundary(plan) + (if has_joined { 1 } else { 0 }) <= total_boundary(old plan)
     invariant found_from.size == plan.tones.size
       and every at in 0..found_from.size { found_from[at] < start }
     invariant has_joined or every at in 0..start { is_wide[at] or found_from[at] >= 0 }
@@ -73,7 +73,7 @@ fn join_each_sliver(edit plan: Plan, tip: Footprint, edit is_wide: [Bool]) -> Bo
 
     if is_wide[start] or found_from[start] >= 0 { continue }
     piece = piece_at(plan, proof_only(tip.diameter), is_wide, start, edit found_from)
-    tone = longest_border(piece.outline, plan.tones[start])
+    tone = longest_boundary(piece.outline, plan.tones[start])
     if tone == plan.tones[start] {
       prove every at in piece.pixels { is_in_no_sliver(plan, tip.diameter, at) } by {
         corner_is_no_sliver(plan, tip.diameter, piece.pixels, tone, at)
@@ -85,7 +85,14 @@ fn join_each_sliver(edit plan: Plan, tip: Footprint, edit is_wide: [Bool]) -> Bo
     spec before = plan
     join(edit plan, piece.pixels, tone, tip, edit is_wide)
     proof sliver_rule.one_join(before, plan, tip.diameter, piece.pixels, before.tones[start], tone)
-    proof join_shortens_borders(before, plan, tip.diameter, piece.pixels, before.tones[start], tone)
+    proof join_shortens_boundaries(
+      before,
+      plan,
+      tip.diameter,
+      piece.pixels,
+      before.tones[start],
+      tone,
+    )
     has_joined = true
   }
 
@@ -131,9 +138,9 @@ fn piece_at(
   claim result.pixels.has(start) and is_piece(plan, tool_width, result.pixels, own)
   claim every at in result.pixels { is_wide.get(at) == false }
   claim every tone: Tone {
-    result.outline.count(beyond => beyond == tone) == border(plan, result.pixels, tone)
+    result.outline.count(beyond => beyond == tone) == boundary(plan, result.pixels, tone)
   } by {
-    border_is_outline(plan, tool_width, result.pixels, own, tone)
+    boundary_is_outline(plan, tool_width, result.pixels, own, tone)
   }
 
   claim is_noted(result.pixels, start, old found_from, found_from)
@@ -198,7 +205,7 @@ fn piece_at(
 
 // The tone that has the most of an outline. In a tie a piece keeps its own tone, or else takes the
 // darkest, since what's left standing can still be cut later.
-fn longest_border(outline: [Tone], own: Tone) -> Tone {
+fn longest_boundary(outline: [Tone], own: Tone) -> Tone {
   spec longest = outline.count(beyond => beyond == result)
   claim every tone: Tone { outline.count(beyond => beyond == tone) <= longest }
   claim result == own or longest > outline.count(beyond => beyond == own)

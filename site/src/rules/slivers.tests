@@ -5,12 +5,12 @@ import ./sliver_model
 
 fn cleaned(picture: Str, tool_width: Int) -> Plan { without_slivers(plan_of(picture), tool_width) }
 
-test "a sliver joins the longest border, whether that's lighter or darker, larger or smaller" {
+test "a sliver joins the longest boundary, whether that's lighter or darker, larger or smaller" {
   expect cleaned("1135555 1135555 1115555 1115555", 2) == plan_of("1115555 ".repeat(4))
   expect cleaned("2222355 2222355 2222555 2222555", 2) == plan_of("2222555 ".repeat(4))
 }
 
-test "borders with separate shapes of one tone are added together" {
+test "boundaries with separate shapes of one tone are added together" {
   expect cleaned("11311 11411 44444 44444", 2).tones[2] == 1
 }
 
@@ -19,7 +19,7 @@ test "a tie goes to the darker tone" {
   expect cleaned("44211 44211", 2) == plan_of("44411 44411")
 }
 
-test longest_border {
+test longest_boundary {
   [], 2              => 2
   [1, 4, 2, 0], 3    => 4
   [5, 0, 1, 1, 0], 3 => 1
@@ -46,7 +46,7 @@ test "a thin stripe that another's join has made wide enough stays" {
   expect cleaned("23411 23411", 2) == plan_of("33311 33311")
 }
 
-test "a border doesn't wrap round from one side of the block to the other" {
+test "a boundary doesn't wrap round from one side of the block to the other" {
   expect cleaned("31155 31155 31155", 2) == plan_of("11155 11155 11155")
 }
 

@@ -1,8 +1,8 @@
-// Joining has to end, because each join shortens the total of the plan's borders.
+// Joining has to end, because each join shortens the total of the plan's boundaries.
 part of slivers
 
 // Each side that lies between two tones is counted from both of its pixels.
-spec fn total_border(plan: Plan) -> Int {
+spec fn total_boundary(plan: Plan) -> Int {
   opaque
 
   claim result >= 0
@@ -42,9 +42,9 @@ proof fn sum_over_plan(pixels: [Int], size: Size, term: fn(Int) -> Int) {
   permutation_sum(kept, pixels, term)
 }
 
-proof fn border_is_ways_out(plan: Plan, tool_width: Int, pixels: [Int], own: Tone, tone: Tone) {
+proof fn boundary_is_ways_out(plan: Plan, tool_width: Int, pixels: [Int], own: Tone, tone: Tone) {
   require is_piece(plan, tool_width, pixels, own)
-  claim border(plan, pixels, tone)
+  claim boundary(plan, pixels, tone)
     == sum_of_pairs(plan.tones.size, (at, next) => way_out(plan, pixels, tone, at, next))
 
   all = range_list(0, plan.tones.size)
@@ -125,8 +125,8 @@ proof fn beside_is_in_plan(plan: Plan, at: Int) {
   claim beside(plan, at).all(next => 0 <= next < plan.tones.size)
 }
 
-// The piece loses its border with `tone`, and gains one with the tone that it had.
-proof fn join_shortens_borders(
+// The piece loses its boundary with `tone`, and gains one with the tone that it had.
+proof fn join_shortens_boundaries(
   before: Plan,
   after: Plan,
   tool_width: Int,
@@ -135,8 +135,10 @@ proof fn join_shortens_borders(
   tone: Tone,
 ) {
   require is_piece(before, tool_width, pixels, own) and is_repainted(before, after, pixels, tone)
-  claim total_border(after)
-    == total_border(before) + 2 * border(before, pixels, own) - 2 * border(before, pixels, tone)
+  claim total_boundary(after)
+    == total_boundary(before)
+      + 2 * boundary(before, pixels, own)
+      - 2 * boundary(before, pixels, tone)
 
   size = before.tones.size
   prove every at in 0..size {
@@ -163,10 +165,10 @@ proof fn join_shortens_borders(
   )
 
   // This is what's gained.
-  border_is_ways_out(before, tool_width, pixels, own, own)
+  boundary_is_ways_out(before, tool_width, pixels, own, own)
 
   // This is what's lost.
-  border_is_ways_out(before, tool_width, pixels, own, tone)
+  boundary_is_ways_out(before, tool_width, pixels, own, tone)
 }
 
 proof fn piece_fits_plan(plan: Plan, tool_width: Int, pixels: [Int], own: Tone) {

@@ -15,7 +15,7 @@ pub proof fn one_join(
   own: Tone,
   tone: Tone,
 ) {
-  require is_sliver(before, tool_width, pixels, own) and has_longest_border(before, pixels, tone)
+  require is_sliver(before, tool_width, pixels, own) and has_longest_boundary(before, pixels, tone)
   require is_repainted(before, after, pixels, tone)
   claim follows_by_joins(before, after, tool_width)
 

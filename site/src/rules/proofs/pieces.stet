@@ -1,4 +1,4 @@
-// The search finds a whole piece and its borders, so a pass that joins nothing leaves no sliver.
+// The search finds a whole piece and its boundaries, so a pass that joins nothing leaves no sliver.
 part of slivers
 
 spec fn listed(pixel: Int?) -> [Int] {
@@ -55,9 +55,9 @@ spec fn outline_count(plan: Plan, tool_width: Int, pixels: [Int], own: Tone, ton
   pixels.sum(at => outside_count(plan, tool_width, beside(plan, at), own, tone))
 }
 
-proof fn border_is_outline(plan: Plan, tool_width: Int, pixels: [Int], own: Tone, tone: Tone) {
+proof fn boundary_is_outline(plan: Plan, tool_width: Int, pixels: [Int], own: Tone, tone: Tone) {
   require is_piece(plan, tool_width, pixels, own)
-  claim border(plan, pixels, tone) == outline_count(plan, tool_width, pixels, own, tone)
+  claim boundary(plan, pixels, tone) == outline_count(plan, tool_width, pixels, own, tone)
 
   prove every at in pixels {
     beside(plan, at).count(next => not pixels.has(next) and plan.tones.get(next) == tone)
@@ -135,7 +135,10 @@ spec fn is_in_no_sliver(plan: Plan, tool_width: Int, at: Int) -> Bool {
 // A piece that stays is no sliver, in whatever order its pixels are listed.
 proof fn corner_is_no_sliver(plan: Plan, tool_width: Int, corner: [Int], tone: Tone, at: Int) {
   require is_piece(plan, tool_width, corner, tone) and corner.has(at)
-  require every other: Tone { border(plan, corner, other) <= border(plan, corner, tone) }
+  require every other: Tone {
+    boundary(plan, corner, other) <= boundary(plan, corner, tone)
+  }
+
   claim is_in_no_sliver(plan, tool_width, at)
 
   prove every pixels: List<Int> {
@@ -146,8 +149,10 @@ proof fn corner_is_no_sliver(plan: Plan, tool_width: Int, corner: [Int], tone: T
     }
   } by {
     pieces_that_meet_are_one(plan, tool_width, pixels, corner, tone, at)
-    prove every other: Tone { border(plan, pixels, other) == border(plan, corner, other) } by {
-      border_is_outline(plan, tool_width, pixels, tone, other)
+    prove every other: Tone {
+      boundary(plan, pixels, other) == boundary(plan, corner, other)
+    } by {
+      boundary_is_outline(plan, tool_width, pixels, tone, other)
     }
   }
 }
