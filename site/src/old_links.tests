@@ -83,7 +83,8 @@ fn drawn_code(index: Int) -> Text {
   "{seeds}_{settings}_{cut}_{tool}_f4d58d-eba05f-c4574a-6b3a5b-1f2440_cream"
 }
 
-// Six links can't show a change to something rare, such as a cloud that only just crosses the sun.
+// The links above can't show a change to something rare, such as a cloud that only just crosses the
+// sun.
 test "three hundred more links give the tones that they always gave, at one pixel to the millimeter" {
   set_time_limit(120s)
   var hash = sha256.Sha256()

@@ -115,6 +115,7 @@ pub proof fn drawn_guides_nest(plan: Plan, earlier: Stage, later: Stage, at: Siz
 
 // One part of a finished guide. Each of its rows is the run of the guide's that lies in the part.
 pub fn cropped(whole: Image, part: Part) -> Image {
+  // 6 is the promised scale, which is written out so as to check `pixels_per_mm`.
   require 0 <= part.left < part.right and 6 * part.right <= whole.width
   require 0 <= part.top < part.bottom and 6 * part.bottom <= whole.height
   claim result.width == 6 * (part.right - part.left)

@@ -1,6 +1,7 @@
 // The pattern of marks in which a gouge cuts a gradient.
 import ./curves { ease, mix, scatter, wander }
 
+// A `Tool` is one of the sizes that she can choose, and a Gouge is that tool at work on one sketch.
 // `width` is the tool's, in millimeters, and `scale` is the millimeters in a unit of the sketch.
 pub data Gouge { width: F64, scale: F64 }
 

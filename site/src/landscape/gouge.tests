@@ -5,12 +5,12 @@ import ./sketch { Paint, Sketch }
 
 // A block of one even shade, as it's carved with a 1.5 mm gouge at two pixels to the millimeter.
 fn carved_wash(shade: F64) -> Plan {
-  tool = Gouge { width: 1.5, scale: 1.0 }
+  gouge = Gouge { width: 1.5, scale: 1.0 }
   var picture = Sketch(first_block, 2)
   for column in picture.columns() {
     picture.paint(column, 0.0, picture.frame.height, y => Paint {
       shade,
-      grain: tool.grain(1, column.x, y),
+      grain: gouge.grain(1, column.x, y),
     })
   }
 

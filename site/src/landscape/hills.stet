@@ -9,7 +9,7 @@ import ./sky { Sun }
 // can stand above its `base`, and `spacing` is about how far it is from a peak to a valley.
 type Range { seed: Int, nearness: F64, base: F64, rise: F64, spacing: F64, ruggedness: F64 }
 
-pub fn paint(edit picture: Sketch, hills: Hills, horizon: F64, light: Sun, tool: Gouge) {
+pub fn paint(edit picture: Sketch, hills: Hills, horizon: F64, light: Sun, gouge: Gouge) {
   // In a tall frame the ranges stand one above another, where higher peaks would be needles.
   steepness = picture.frame.stature() / picture.frame.tallness
   for index in 0..hills.range_count() {
@@ -24,7 +24,7 @@ pub fn paint(edit picture: Sketch, hills: Hills, horizon: F64, light: Sun, tool:
       ruggedness: share(hills.ruggedness) * mix(1.0, 0.3, nearness),
     }
 
-    paint_range(edit picture, range, horizon, share(hills.mist), light, tool)
+    paint_range(edit picture, range, horizon, share(hills.mist), light, gouge)
   }
 }
 
@@ -66,7 +66,7 @@ fn paint_range(
   horizon: F64,
   mist: F64,
   light: Sun,
-  tool: Gouge,
+  gouge: Gouge,
 ) {
   darkest = if range.nearness > 0.6 { 4.0 } else { 3.0 }
 
@@ -74,7 +74,7 @@ fn paint_range(
   lift = horizon - range.base
   for column in picture.columns() {
     (x, crest, outline) = (column.x, range.crest(column.x), range.outline(column.x))
-    line = tool.span(1.1, and_mm: 0.4) * (range.crest(x + 0.5) - range.crest(x - 0.5)).hypot(1.0)
+    line = gouge.span(1.1, and_mm: 0.4) * (range.crest(x + 0.5) - range.crest(x - 0.5)).hypot(1.0)
 
     // One cut along the top parts this range from a farther one of the same tone.
     if picture.shade_at(x, crest - line) > darkest - 0.7 {
@@ -92,7 +92,7 @@ fn paint_range(
       shade = if is_sunlit { mix(0.0, 2.0, ramp(4.0, 26.0 + 0.5 * lift, depth)) } else { darkest }
       Paint {
         shade: min(shade, max(darkest - haze, 1.0)),
-        grain: tool.grain(range.seed, x, 0.85 * y - 0.6 * outline),
+        grain: gouge.grain(range.seed, x, 0.85 * y - 0.6 * outline),
       }
     })
   }

@@ -13,6 +13,8 @@ import ./sky
 import ./water
 import ./woods
 
+// Old links and saved guides depend on this scale. A claim that used this name would follow a
+// change to it, so claims write 6, and fail instead.
 pub const pixels_per_mm = 6
 
 // Each width is a whole number of pixels, so that the rule for slivers needs no rounding.
@@ -31,6 +33,7 @@ pub fn Tool.label(self) -> Text { "{@millimeters()} mm" }
 // How wide a border really is. One that's narrower than the tool would be a sliver, and be cut
 // away, so it's widened.
 pub fn Tool.real_border(self, asked: Border) -> Border {
+  // 6 is the promised scale, which is written out so as to check `pixels_per_mm`.
   claim if asked == 0 or 6 * asked >= @pixels {
     result == asked
   } else {
@@ -68,6 +71,7 @@ export fn grow(
   tool: Tool,
   quality: Quality,
 ) -> Landscape {
+  // 6 is the promised scale, which is written out so as to check `pixels_per_mm`.
   claim if quality == :finished {
     result.plan.width == 6 * block.width and result.plan.height == 6 * block.height
   }
@@ -101,14 +105,14 @@ export fn grow(
 
 // The layers are painted from the farthest to the nearest. `resolution` is in pixels to the
 // millimeter.
-pub fn sketched(scene: Scene, block: Block, chosen: Tool, resolution: Int) -> Sketch {
+pub fn sketched(scene: Scene, block: Block, tool: Tool, resolution: Int) -> Sketch {
   var picture = Sketch(block, resolution)
-  tool = Gouge { width: chosen.millimeters(), scale: picture.frame.scale }
+  gouge = Gouge { width: tool.millimeters(), scale: picture.frame.scale }
   horizon = water.horizon(scene.water, picture.frame)
   light = sky.sun(scene.sky, picture.frame, horizon)
-  sky.paint(edit picture, scene.sky, horizon, tool)
-  hills.paint(edit picture, scene.hills, horizon, light, tool)
-  water.paint(edit picture, scene.water, light, tool)
-  woods.paint(edit picture, scene.woods, light, tool)
+  sky.paint(edit picture, scene.sky, horizon, gouge)
+  hills.paint(edit picture, scene.hills, horizon, light, gouge)
+  water.paint(edit picture, scene.water, light, gouge)
+  woods.paint(edit picture, scene.woods, light, gouge)
   picture
 }

@@ -19,7 +19,7 @@ pub fn sun(sky: Sky, frame: Frame, horizon: F64) -> Sun {
   }
 }
 
-pub fn paint(edit picture: Sketch, sky: Sky, horizon: F64, tool: Gouge) {
+pub fn paint(edit picture: Sketch, sky: Sky, horizon: F64, gouge: Gouge) {
   frame = picture.frame
   (light, spread) = (sun(sky, frame, horizon), frame.spread())
   for column in picture.columns() {
@@ -27,17 +27,25 @@ pub fn paint(edit picture: Sketch, sky: Sky, horizon: F64, tool: Gouge) {
       column,
       0.0,
       horizon,
-      y => open_sky(sky, spread, light, horizon, tool, column.x, y),
+      y => open_sky(sky, spread, light, horizon, gouge, column.x, y),
     )
   }
 
   for index in 0..sky.cloud_count() {
-    paint_cloud(edit picture, grow_cloud(sky.seed, index, frame, horizon), light, tool)
+    paint_cloud(edit picture, grow_cloud(sky.seed, index, frame, horizon), light, gouge)
   }
 }
 
 // The sky darkens with height and with distance from the sun, whose disc is bare paper.
-fn open_sky(sky: Sky, spread: F64, light: Sun, horizon: F64, tool: Gouge, x: F64, y: F64) -> Paint {
+fn open_sky(
+  sky: Sky,
+  spread: F64,
+  light: Sun,
+  horizon: F64,
+  gouge: Gouge,
+  x: F64,
+  y: F64,
+) -> Paint {
   (right, up) = (x - light.x, light.y - y)
   distance = (right * right + up * up).sqrt()
   if distance < sun_radius { return Paint { shade: 0.0 } }
@@ -46,10 +54,10 @@ fn open_sky(sky: Sky, spread: F64, light: Sun, horizon: F64, tool: Gouge, x: F64
   gloom = 0.62 * ramp(sun_radius, 150.0, distance) + 0.38 * altitude
   glow = ramp(sun_radius + 3.0, 55.0, distance)
   grain = match sky.cut {
-    :rings => tool.grain(sky.seed, right.atan2(up) * 55.0, distance)
-    :rays => tool.grain(sky.seed, distance, right.atan2(up) * 42.0 * spread, length: 6.0)
-    :wind => tool.grain(sky.seed, x, y + gust(sky.seed, x, y), length: 5.0)
-    :still => tool.grain(sky.seed, x, y + 1.5 * wander(sky.seed, x / 45.0 + y / 30.0), length: 7.0)
+    :rings => gouge.grain(sky.seed, right.atan2(up) * 55.0, distance)
+    :rays => gouge.grain(sky.seed, distance, right.atan2(up) * 42.0 * spread, length: 6.0)
+    :wind => gouge.grain(sky.seed, x, y + gust(sky.seed, x, y), length: 5.0)
+    :still => gouge.grain(sky.seed, x, y + 1.5 * wander(sky.seed, x / 45.0 + y / 30.0), length: 7.0)
   }
 
   // Low down, the sky stays lighter than the hills.
@@ -82,7 +90,7 @@ fn grow_cloud(seed: Int, index: Int, frame: Frame, horizon: F64) -> Cloud {
 }
 
 // A cloud is bare paper like the sun, so one that crosses the sun is a silhouette instead.
-fn paint_cloud(edit picture: Sketch, cloud: Cloud, light: Sun, tool: Gouge) {
+fn paint_cloud(edit picture: Sketch, cloud: Cloud, light: Sun, gouge: Gouge) {
   is_backlit = cloud.puffs.any(puff => {
     (puff.x - light.x).hypot(cloud.base - puff.radius / 2.0 - light.y) < sun_radius + 8.0
   })
@@ -95,7 +103,7 @@ fn paint_cloud(edit picture: Sketch, cloud: Cloud, light: Sun, tool: Gouge) {
       picture.paint(column, cloud.base - puff.radius * bulge, cloud.base + bulge, y => {
         Paint {
           shade: mix(body, underside, ease(cloud.base - 9.0, cloud.base - 3.0, y)),
-          grain: tool.grain(cloud.seed, column.x, y - cloud.base + tool.pitch() * 0.7),
+          grain: gouge.grain(cloud.seed, column.x, y - cloud.base + gouge.pitch() * 0.7),
         }
       })
     }

@@ -11,7 +11,7 @@ pub fn horizon(water: Water, frame: Frame) -> F64 {
   frame.height * mix(1.0, 0.48, share(water.level))
 }
 
-pub fn paint(edit picture: Sketch, water: Water, light: Sun, tool: Gouge) {
+pub fn paint(edit picture: Sketch, water: Water, light: Sun, gouge: Gouge) {
   frame = picture.frame
   shore = horizon(water, frame)
   mirror = Reflection(picture, shore)
@@ -21,10 +21,10 @@ pub fn paint(edit picture: Sketch, water: Water, light: Sun, tool: Gouge) {
       distance = y - shore
 
       // A pale line parts the hills from their reflection.
-      if distance < tool.span(1.0, and_mm: 0.2) { return Paint { shade: 1.0 } }
+      if distance < gouge.span(1.0, and_mm: 0.2) { return Paint { shade: 1.0 } }
       Paint {
         shade: surface_shade(water, frame, mirror, light, column.x, distance),
-        grain: tool.grain(water.seed, column.x, distance, length: mark_length),
+        grain: gouge.grain(water.seed, column.x, distance, length: mark_length),
       }
     })
   }

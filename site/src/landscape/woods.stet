@@ -8,11 +8,11 @@ import ./sketch { Paint, Sketch }
 import ./sky { Sun }
 import ./trees { Tree }
 
-pub fn paint(edit picture: Sketch, woods: Woods, light: Sun, tool: Gouge) {
-  paint_bank(edit picture, woods, tool)
+pub fn paint(edit picture: Sketch, woods: Woods, light: Sun, gouge: Gouge) {
+  paint_bank(edit picture, woods, gouge)
   planted = List.filled_by(woods.tree_count(), index => plant(woods, picture.frame, index, light))
   for tree in planted.sorted_by(tree => tree.height.to_int_clamped()) {
-    trees.paint(edit picture, tree, tool)
+    trees.paint(edit picture, tree, gouge)
   }
 }
 
@@ -29,17 +29,17 @@ fn ground(woods: Woods, frame: Frame, x: F64) -> F64 {
   frame.height - 3.0 - rise - 4.0 * wander(woods.seed, x / 17.0)
 }
 
-fn paint_bank(edit picture: Sketch, woods: Woods, tool: Gouge) {
+fn paint_bank(edit picture: Sketch, woods: Woods, gouge: Gouge) {
   frame = picture.frame
   for column in picture.columns() {
     (x, top) = (column.x, ground(woods, frame, column.x))
     tuft = ramp(0.45, 1.0, wander(woods.seed + 1, x / 9.0))
-    blade = 1.0 - (2.0 * (x / (1.2 * tool.pitch())).floor_mod(1.0) - 1.0).abs()
+    blade = 1.0 - (2.0 * (x / (1.2 * gouge.pitch())).floor_mod(1.0) - 1.0).abs()
     lean = wander(woods.seed + 2, x / 30.0) - 0.5
     picture.paint(column, top - 9.0 * tuft * blade, frame.height, y => {
       depth = y - top
       light = ease(1.0, 4.0, depth) * ease(30.0, 5.0, depth)
-      grain = tool.grain(woods.seed, y, x + lean * depth, length: 1.3)
+      grain = gouge.grain(woods.seed, y, x + lean * depth, length: 1.3)
       Paint { shade: 5.0 - 0.42 * light, grain }
     })
   }

@@ -16,6 +16,6 @@ test "the words change at one pixel, at half of 1% and at 1%" {
   ]
 }
 
-test "a later stage's cut is the difference of two rounded shares, as it always was" {
+test "a later stage's cut is the difference of two rounded shares" {
   expect to_cut(plan_of("015"), 2) == :about(34) and to_cut(plan_of("015"), 3) == :nothing
 }
