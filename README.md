@@ -1,121 +1,137 @@
 # One Block, Five Inks
 
-A web page that grows a landscape and plans it as a reduction print. You print a pale ink, cut away part of the block, and print a darker ink on top, five times over.
-
-1. **Compose.** Give the size of your block, and the width of a border if you want one. Drag the dials for the sky, hills, water and trees, or use the arrow keys. Regrow gives new shapes from the same dials. Say how wide your smallest gouge is.
-2. **Ink.** Take a set of five inks, or mix your own in any order.
-3. **Carve.** Each stage has a mirrored guide. Print all five at your block's real size, or save them as pictures.
-
-Under the picture, Sketch shows the gradients before they become gouge marks, Slivers shows what was too thin to keep, and Watch it print rolls the inks on. **Kept prints,** at the top, has the designs that you may want again.
+This web page helps a beginner make a reduction print, in which every color comes from one block. You cut a little of the block away, print a pale ink, cut some more, and print a darker ink on top, until there are five. The page grows a landscape from a few dials, and gives you a mirrored carving guide for each of those five stages.
 
 It's written in Stet, whose pages are experimental. It has been tried only in Chromium, and nobody has yet carved a block from it.
 
-    stet run --watch      # serves the page
-    stet prove            # proves the claims
-    stet test --scripts   # needs Node 22.15 or later, Chromium, and Python 3.10 or later
-    stet release          # writes the site to site/dist
+## Try it
 
-After changing the sheets, also run slow/every_layout.py, as its first lines say.
+You need Stet, and Node 22.15 or later. Start the page from this folder:
+
+    stet run
+
+Then open this link, which holds a whole design:
+
+    http://127.0.0.1:8080/?print=150x100_border4_3-1-1-2_66-80-40-45-50-60-70-55-65-50-70-30-60-0-55_rings_fine_f4d58d-eba05f-c4574a-6b3a5b-1f2440_cream
+
+1. You see a sunset over a lake, on a 150 × 100 mm block with a 4 mm border.
+2. Press **Carve.** Stage 1 says "Cut away all that's striped, about 6% of the block", and then "Roll Naples yellow over the 94% that's still raised."
+3. Press **Print all five guides,** and then **Print the sheets.** Print them at 100%, on A4 or Letter.
+
+Six sheets come out. The cover has the finished print, what you'll need and the link. Each of the other five has one stage's instructions and its guide, at 150 × 100 mm, for you to trace onto the block.
+
+To make a landscape of your own, go through the three steps:
+
+- In **Compose,** give your block's size, any border, and the width of your smallest gouge. Drag the dials, or use the arrow keys. Regrow gives new shapes from the same dials.
+- In **Ink,** take a set of five inks, or mix your own in any order.
+- In **Carve,** print the guides, or save them as pictures.
+
+Under the picture, Sketch shows the gradients before they become gouge marks, Slivers shows what was too thin to keep, and Watch it print rolls the inks on. Kept prints, at the top, has the designs that you may want again.
+
+## What's proved, and what's only tested
+
+These are proved for every input, though the proofs don't rule out a panic.
+
+- **Stages.** Each stage's raised area lies within the previous stage's, pixel for pixel. A guide shows as gone exactly what earlier guides cut, and printing the five mirrored guides in turn gives the picture. Every pixel of a guide or a preview is given the right color.
+- **Inks.** The printing order has just the inks that you chose, and none is lighter than one before it. Equally light inks keep the order of their pots. No ink goes over one that's darker in all of red, green and blue.
+- **Slivers.** Every finished landscape has six pixels to the millimeter, and has no sliver left at its gouge's width. All that happens is that whole slivers, one at a time, join the tone with the longest boundary, or the darker in a tie. Nothing that's as wide as the gouge changes, and the joining comes to an end.
+- **The border.** Its real width is worked out as the rules say. In a finished landscape, all five guides leave at least that width raised, and all five inks print on it.
+- **Figures.** "Nothing", "less than 1%" and "more than 99%" are chosen in just the cases that the rules give, and any other figure is within a percentage point of the truth. A guide with nothing to cut shows no cut, and one with nothing to print shows nothing raised.
+- **Parts.** A guide is whole up to 210 × 155 mm. Otherwise its parts cover it, stay on it, keep to their largest size, come in reading order and overlap by at least 10 mm, and no fewer could cover it. Neighbors have two marks at the same places, on their edges and at least 75 mm apart. A part's image has just the pixels of its place in the guide.
+- **Saving.** One table decides what becomes of the saved design. It always saves an edit, and keeps a design only as the rules say. It gives up an unlisted design only for an edit to it, for undoing the opening of a print that has since been removed, or for an edit when the list has no room.
+- **Kept prints.** Storing or removing a print touches only the entry under its link, and storing never deletes. Sorting the list puts the latest first, and drops none.
+
+Everything else is only tested. That includes the landscape's shapes and marks, the formula for lightness, the order in which slivers are joined, that a border covers no more than its width, and links. It also includes the page itself: its words, which design it grows, what it puts on a canvas, a sheet or a file, and whether it gives the table the right facts and does as the table says.
+
+- **Page tests** read back the words, the figures and the pictures. Random visits in several tabs check what's shown, saved and kept, and that no design is lost.
+- **Old links** have fingerprints: ten for every pixel of their guides, and 300 more for their tones at low resolution. A change that altered none of these would go unnoticed.
+- **A slow, plain model** checks the order of joining on small random pictures, and looks for leftover slivers in full-size landscapes.
+- **The scripts in test/** print the built site to PDFs, join the parts at their marks, and check every pixel and size. They also try high contrast, a refused copy, a restart of the graphics and a real crash. A restored tab or a link after a crash is tried only in an acted one.
 
 ## The rules
 
-Whatever isn't called proved here is only tested. The proofs are about how pictures and figures are worked out, and not about how the page shows or prints them (see "Where the proofs stop").
+### The picture
 
-**Each stage's raised area lies within the previous stage's, pixel for pixel.** This is proved for any picture. It's also proved that a guide shows as gone exactly what earlier guides cut, that printing the five mirrored guides in turn on bare paper gives the picture, and that every pixel of a guide or a preview is given the right color.
+**Each stage's raised area lies within the previous stage's.** There are six tones, which are bare paper and five opaque inks, so the first stage cuts too.
 
-**Inks go from lightest to darkest,** by relative luminance. It's proved that the order has just the inks that you chose, that none is lighter than one before it, that equally light inks keep the order of their pots, and that no ink goes over one that's darker in all of red, green and blue. The formula for luminance is only tested, against published values.
-
-**A sliver below the tool's width joins the neighboring tone with which it shares the longest border.** For any picture and any tool, it's proved that:
-
-- no sliver is left, though corners, short necks and narrow points can be, and nothing is proved about their size;
-- all that happens is that whole slivers, one at a time, take the tone of their longest border, or the darker in a tie;
-- nothing that's as wide as the tool is changed;
-- the joining comes to an end.
-
-Every finished landscape is proved to keep the first three at its gouge's width, on any block and with any border, and to have six pixels to the millimeter. "Sliver" has the meaning that's given under "What the brief left open". The order in which slivers are joined is only tested.
-
-**A stage never hides a cut by rounding.** It says "less than 1%" if there's something to cut but it's under 1% of the block, and that there's nothing to cut if there's nothing. It says to roll over "more than 99%" in place of a 100% that isn't exact. It never says to roll over "0%", but "less than 1%", or that there's nothing to print if nothing is raised. For any picture, it's proved that each of those is chosen in just those cases, that any other figure is within a percentage point of the truth, that a guide with nothing to cut shows no cut, and that one with nothing to print shows nothing raised.
-
-**A block is from 75 to 320 whole millimeters each way.** Any other size is refused with the range, and the block stays. Each change is one step for Undo, and Regrow and Surprise me keep the block. The landscape is composed to fill it, without stretching. The gouge doesn't scale, so its marks and the rule for slivers are in real millimeters on every block.
-
-**The block is part of the design,** in links, the saved design and Kept prints, so one landscape on two blocks is two prints. A link that's cut short, or has a size out of range, gets a warning and never opens on another block. Links and designs that give no size are 200 × 150 mm, with the guides that they always had.
-
-**A border is from 0 to 10 whole millimeters wide,** and 0 is none. Any other width is refused with the range, and the border stays. It runs along all four edges of the block in the darkest ink, and no stage cuts any of it. It lies over the landscape, which doesn't move or shrink. It's in every picture and in the stages' figures, and the cover gives its width and says to leave it uncut. A design with no border has the link and the guides that it always had. For every finished landscape, it's proved that all five guides leave the whole border raised, and that all five inks print on it. That it covers no more of the landscape than its width is only tested.
-
-**The border gets no exception from the rule for slivers.** A scrap of the landscape that it leaves too thin joins a neighbor, which may be the border. So its inner edge can have small bumps, and marks can change farther in, by 4 cm in the worst case seen. Don't mix guides that have different borders.
-
-**A border is never narrower than the gouge.** A narrower one would be a sliver itself, so it's widened, in whole millimeters: 1 mm becomes 2 with a 1.5 or 2 mm gouge, and 1 or 2 mm becomes 3 with a 3 mm gouge. Compose says so, and the cover and Kept prints give the real width. The design keeps the width that you typed, so a finer gouge brings it back. It's proved that the real width is worked out in just this way, and that the border in the picture is at least that wide.
-
-**The border is part of the design,** in links, the saved design and Kept prints. Each change is one step for Undo, and Regrow, Surprise me and a change of block keep it. A link that's cut short, or whose border is out of range, gets the usual warning.
-
-**The design that you edited last is still saved or in Kept prints,** whatever you do with links, tabs, Kept prints, Undo and Redo, unless you undid that edit or removed the print. The saved design is given up only by an edit to it, or by Undo or Redo of an edit, and those keep nothing. Going over to a link's design or another tab's isn't an edit, even by Undo or Redo, and leaves the saved design saved. Opening a print isn't one either, and keeps the saved design that it replaces. It's proved that the table which decides this gives up an unlisted design only for an edit to it, or for undoing the opening of a print that you've since removed, that it always saves an edit, and that it keeps a design only as the list below says. That the page gives the table the right facts, and does as it says, is only tested.
-
-**A change that's 3 seconds old outlasts a crash of the browser.** A new tab reopens with it. A tab that the browser restores with an earlier design, or one that opens a link, says that a later design has been found, and offers it. A change counts from when you let go of the dial, close the color picker or enter the number.
-
-**A kept print opens with the same guides and inks until you remove it,** whatever you do in any tab. The list outlasts the visit, and all tabs share it. A design goes on it only:
-
-- when you save one of its guides, or print its sheets by either route;
-- when it's the saved design, and you edit a different one, or undo or redo an edit to that;
-- when it's the saved design, it isn't listed, and you open a print.
-
-The latest is first, and one that's kept again moves to the front. Each has a small picture and the day when it was last kept. Opening one makes it the saved design, unless it's already on show, when nothing changes. Opening never reorders the list. Undo takes that back, and adds nothing to the list. Removing one asks first. If the browser can't store the list, the page says that the design wasn't kept, and offers its link, and a print that you're opening doesn't become the saved design. It's proved that storing or removing a print touches only the entry under that print's link, that storing never deletes, and that sorting the list puts the latest first and drops none. That a design gets kept, that different designs have different links, and that a kept print opens as it was, are only tested.
-
-**Every guide on paper at 100%, whole or joined at its marks, is the block's real size, mirrored, and of the finished design on show.** From any step, the browser's own Print gives the same sheets as "Print all five guides", and they fit both A4 and Letter. While the landscape is a draft or still growing, it gives only a line that says to wait, and keeps nothing. A saved guide or print is a PNG with six pixels to the millimeter, which it records.
-
-**A guide that's too large for its sheet comes in parts.** Up to 210 × 155 mm, either way round, there are six sheets. On any other block, each stage has a sheet with its instructions and a map, and then a sheet for each part. Parts are at most 250 × 170 mm, all the same way round, and as few as can cover the guide. They're alike at every stage, and numbered in reading order as they lie on the block. Neighbors overlap by 10 mm, and share two marks. For every block, it's proved that:
-
-- the guide is whole up to 210 × 155 mm, and otherwise its parts cover it, stay on it, and keep to that size;
-- the parts are in reading order and overlap by at least 10 mm, and no fewer could cover the guide;
-- neighbors have two marks at the same places of the block, on their edges and at least 75 mm apart;
-- a part's image has just the pixels of its place in the guide.
-
-**A picture is never left blank,** on the screen or on paper. If the browser restarts its graphics, every picture comes back by itself, and the sheets print as before.
-
-**A zoomed guide can't be dragged out of sight.** Across and down alike, dragging stops at the guide's own edge, and a guide that fits its frame stays in the middle.
+**Inks go from lightest to darkest,** by relative luminance. Equally light inks keep the order of their pots, and draw a warning. Changing the inks never changes the carving.
 
 **Different inks have different names.** An ink from the shelf, which includes White, has its own. Any other is named for the nearest and ends with its color code, as in "Ash gray mix #bbbbbb".
 
-### Limits
+**A sliver joins the neighboring tone with which it shares the longest boundary.** SPEC.md calls that a border, but here the border is always the block's dark rim. A pixel is thin if a disc as wide as the gouge can't cover it while staying on one tone and on the block. A connected patch of thin pixels is a sliver, unless its own tone has the longest boundary with it, or ties for that. This exception keeps corners, which no disc can fill. Any other tie goes to the darker tone, and slivers are joined in reading order.
 
-- **Corners, short necks and narrow points stay.** With a 3 mm gouge, that can be a spike 1.2 mm wide and 3 mm long, or a hair 0.2 mm wide and 0.7 mm long. The cover says to round off any corner or point that's too narrow for the gouge.
+**A block is from 75 to 320 whole millimeters each way.** The landscape fills it without stretching: a wide block takes in more of the shore, and a tall one stands its ranges one above another. The gouge doesn't scale, so the gaps between its marks and the rule for slivers are in real millimeters on every block.
+
+**A border is from 0 to 10 whole millimeters wide, and no stage cuts it.** A width of 0 is none. It runs along all four edges in the darkest ink, over a landscape that doesn't move or shrink. It's in every picture and in the stages' figures, and the cover says to leave it uncut. A scrap that it leaves too thin is a sliver like any other, and may join the border.
+
+**A border is never narrower than the gouge.** A narrower one is widened to the next whole millimeter that's wide enough. Compose says so, and the cover and Kept prints give the real width. The design keeps the width that you typed, so a finer gouge brings it back.
+
+**A picture is never left blank,** on the screen or on paper, even if the browser restarts its graphics.
+
+### The guides
+
+**A stage never hides a cut by rounding.** A cut that's under 1% of the block is "less than 1%". The share to roll over is "less than 1%" in place of 0%, and "more than 99%" in place of a 100% that isn't exact. A stage says so if it has nothing to cut or nothing to print, and then has no such step.
+
+**Every guide on paper at 100% is the block's real size, mirrored, and of the finished design on show.** From any step, the browser's own Print gives the same sheets as "Print all five guides". They fit both A4 and Letter, and are all the same way round, on their side if either way would do. A saved guide or print is a PNG with six pixels to the millimeter, which it records.
+
+**A draft can't be saved or printed.** A coarse draft shows while a dial is held. Until the landscape is finished, Print gives only a line that says to wait, and keeps nothing.
+
+**A guide that's too large for its sheet comes in parts.** Up to 210 × 155 mm, either way round, there are six sheets. On any other block, each stage has a sheet with its instructions and a map, and then a sheet for each part. Parts are at most 250 × 170 mm, and as few as can cover the guide. They're alike at every stage, and numbered in reading order. Neighbors meet in the middle of the block, overlap by 10 mm, and share two crosshairs, just outside the guide at each end of the line to trim along.
+
+**A zoomed guide can't be dragged out of sight.** Dragging stops at its own edge, and a guide that fits its frame stays in the middle.
+
+### Designs and links
+
+**The block and the border are part of the design,** in links, the saved design and Kept prints, so one landscape on two blocks is two prints. Each change to either is one step for Undo. Regrow and Surprise me keep both, and a change of block keeps the border. An entry that isn't a whole number in range is refused with the range, and changes nothing.
+
+**A link holds a whole design, and an old link always gives the same guides.** It begins with the block's size, as in `150x100_`, and then the border, as in `border4_`. A link or a stored design that leaves those out is 200 × 150 mm, with no border. A link that's cut short, or has a number out of range, gets a warning and isn't opened.
+
+### Saving
+
+**The design that you edited last is still saved or in Kept prints,** whatever you do with links, tabs, Undo and Redo, unless you undid that edit or removed the print. The saved design is the one that was last edited or opened from Kept prints, and a new tab opens with it. Undo or Redo of an edit counts as an edit.
+
+| When you | The design that was saved |
+|-|-|
+| edit it | is replaced, and isn't kept. |
+| edit a different design, from a link or in another tab | goes to Kept prints, and is replaced. |
+| open a link, or go over to a link's or another tab's design by Undo or Redo | stays saved. |
+| open a kept print | goes to Kept prints if it isn't there, and is replaced by the print. |
+| open the kept print that's already on show | stays saved, since nothing changes. |
+| undo the opening of a print | is replaced if it's that print, and the list doesn't change. A print that you've since removed stays saved if another tab saved it. |
+
+**A tab never follows another's changes,** even when it's reloaded, though Undo then shows the newer design.
+
+**A change that's 3 seconds old outlasts a crash of the browser.** It counts from when you let go of the dial, close the color picker or enter the number. A new tab reopens with it. A restored tab with an earlier design, or one that opens a link, says that a later design has been found, and offers it.
+
+**A kept print opens with the same guides and inks until you remove it.** The list outlasts the visit, and all tabs share it. A design goes on it when you save one of its guides or print its sheets, and otherwise only as the table says. The latest is first, and one that's kept again moves to the front, but opening one never reorders the list. Each has a small picture and the day when it was last kept. Removing one asks first.
+
+**If the browser can't store the list,** the page says that the design wasn't kept, and offers its link. A print that you're opening then doesn't become the saved design.
+
+## Limits
+
+- **Corners, short necks and narrow points stay,** and nothing is proved about their size. With a 3 mm gouge, that can be a spike 1.2 mm wide and 3 mm long, or a hair 0.2 mm wide and 0.7 mm long. The cover says to round them off.
 - **A wide gouge on a small block** leaves little of the landscape. At 3 mm on 75 × 75, the trees run together.
-- **The largest block is heavy.** At 320 × 320 on a desktop, a landscape takes about 1.5 s to grow, and its sheets about 4 s to draw. Printing them takes the tab to nearly 2 GB, which may be too much for a phone. At 200 × 150, those are 0.5 s, 0.8 s and 0.7 GB.
-- **Links have no check digits,** so a mistyped digit can give a slightly different landscape with no warning. The cover says to compare the picture with its own after typing the link.
-- **An address that's cut before the end of "?print"** isn't a link to a print, so it opens like the plain address, with no warning.
+- **Don't mix guides that have different borders.** A border's inner edge can have small bumps, and marks can change farther in, by 4 cm in the worst case seen.
+- **The largest block is heavy.** At 320 × 320 on a desktop, a landscape takes about 1.5 s to grow, and its sheets about 4 s to draw. Printing them takes the tab to nearly 2 GB, which may be too much for a phone.
+- **Links have no check digits,** so a mistyped digit can give a slightly different landscape with no warning. The cover says to compare the picture with its own. An address that's cut before the end of "?print" opens like the plain one, with no warning.
 - **With storage nearly full,** the copy against crashes can fail with no notice.
 - **An edit in the first moment after a crash** can replace the later design, which takes that moment to come back.
-- **Kept prints are in one browser,** and go if its data for the site is cleared. Chromium has room for about 28,000. A browser doesn't say whether printing was canceled, so the design is kept as soon as printing begins.
+- **Kept prints are in one browser,** and go if its data for the site is cleared. Chromium has room for about 28,000. A browser doesn't say whether printing was canceled, so a design is kept as soon as printing begins.
 
-### Where the proofs stop
+## Working on it
 
-They don't rule out a panic, and they say nothing of the landscape's shapes, the gouge marks, links, or the page itself: which design it grows, and which image it puts on a canvas, a sheet or a file. Nor do they cover the words on the page, or drawing the parts and their marks on the sheets. Those are only tested, and the page only in Chromium.
+    stet run --watch      # serves the page, and rebuilds it as you edit
+    stet prove            # proves the claims
+    stet test --scripts   # also needs Chromium, and Python 3.10 or later
+    stet release          # writes the site to site/dist
 
-- **An old link gives the same guides.** Ten links, with every tool and every sky, three of them for other blocks and two with borders, have a fingerprint of every pixel of their five guides. The PNGs that the page saves from those links have to match it too, and to record their real size. Three hundred more, at 200 × 150 mm, have a fingerprint of their tones at one pixel to the millimeter, before slivers are removed. A change that altered none of these would go unnoticed.
-- **Slivers.** A slow, plain model checks the order of joining on small random pictures, with each real tool. It also looks for leftover slivers and lost wide shapes in ten full-size landscapes, and for leftover slivers on the four extreme blocks and in eight more with borders. The proofs' own meaning of "sliver" is in rules/wideness.stet and rules/sliver_rule.stet.
-- **The sheets.** For one link, test/printed_sheets.py prints the built site to a PDF on A4 and on Letter. It checks that each guide is 200 × 150 mm and isn't flipped, that every pixel matches the fingerprint and the canvas on the screen, and that following the guides gives the picture on the cover. Every step and dialog has to print the same pictures, and a draft none. A second link, with the longest names of inks, has to fit six sheets.
-- **The parts.** test/printed_parts.py prints an A4 block and the largest one, on both papers and by both routes. It counts the sheets, joins each stage's parts by where their marks are in the PDF, and compares every pixel with the saved guide. Sizes and marks have to be right to a hundredth of a millimeter. slow/every_layout.py does the same for 21 more blocks, on each side of every limit, and for five with borders. test/printed_border.py does it for A4 with a 10 mm border, which has to be on the four edges and not along the join.
-- **A restart of the graphics.** test/graphics_restart.py forces one in Compose, Carve, Kept prints and an A4 block's sheets, and compares every canvas and every sheet with what it was.
-- **A crash.** test/browser_crash.py kills Chromium 3 seconds after a change, and reopens the page. Restored tabs and links are tried only in an acted crash.
-- **Kept prints.** Two tabs are checked against a model of the rules, through shuffled changes, links, reloads, saving, printing, opening and removing. Longer random visits, with Undo and Redo, look after every step for a design that has been lost.
-- **The rest.** Page tests read back the figures, and some points of the preview and the thumbnails. They also check that each of several tabs keeps its own design, that nothing lies over a guide, and that guides of six shapes drag just to their corners. test/high_contrast.py checks the colors of the inks and the legend in high contrast.
+After changing the sheets, also run slow/every_layout.py, as its first lines say. The code is in site/src:
 
-## What the brief left open
+- rules/ has the rules for the picture and the guides, with their claims. The claims' own meaning of "sliver" is in wideness.stet and sliver_rule.stet, which share no code with what they check.
+- landscape/ paints the layers and cuts their gradients, as Wasm, and growing.stet runs it in a worker. A change there can alter what old links show. If old_links.tests fails, keep its fingerprints, and give the new pictures a new kind of link.
+- studio.stet has the current design, its history and its landscape. startup.stet chooses the design that the page opens with, and recovers from a crash.
+- saving/ has a file for each place where a design can be: saved_design.stet, tab_design.stet, kept.stet and links.stet. moves.stet has the table, and autosave.stet carries it out.
+- tour.stet has what's on show, and ui/ has the views. Nothing goes on paper but `Printout`, in ui/sheets.stet.
+- visits.tests has the page tests' shared helpers, and saving/open_tabs.tests drives the tabs of the random visits. The scripts' shared steps are in test/visits.py.
 
-- **What counts as a sliver.** A pixel is thin if a disc as wide as the tool can't cover it while staying on one tone and on the block. A connected patch of thin pixels is a sliver, whether it's a speck, a whisker or a neck, unless its longest border is with the wide part of its own tone. That exception keeps corners, which no disc can fill, and it also lets a short neck or a narrow point stay.
-- **Ties.** A patch keeps its own tone if that ties for the longest border, and otherwise takes the darker. Slivers are joined in reading order. Inks that are equally light keep the order of their pots, and draw a warning.
-- **Tones.** There are six: bare paper and five opaque inks. So the first stage cuts too. Changing the inks never changes the carving.
-- **The tool** also sets how far apart the gouge marks are. There are six pixels to the millimeter, except for the coarse drafts that show while a dial is held, which can't be saved.
-- **Other blocks.** Shapes scale with the block, alike across and down. A wide block takes in more of the shore, and a tall one stands its ranges one above another. A link begins with its size, as in `150x100_`, unless that's 200 × 150. Any border comes next, as in `border4_`.
-- **Sheets.** All of a design's sheets are the same way round, and on their side if either way would do. Parts meet in the middle of the block. Their marks are crosshairs just outside the guide, at each end of the line to trim along. A stage with nothing to print has no Print step.
-- **Keeping a design.** The saved design is the one that was edited last, or opened from Kept prints, and a new tab opens with it. A tab never follows another's changes, even when it's reloaded, though Undo then shows the newer design. A link holds a whole design, and the cover sheet has it too. Opening a link leaves your saved design alone until you edit the link's, and then yours goes to Kept prints.
-
-## The code
-
-In site/src:
-
-- rules/ has the rules for stages, inks, slivers, shares, blocks, borders and parts, and their claims, with the lemmas in rules/proofs/.
-- landscape/ paints the layers and cuts their gradients. It runs as Wasm, in a worker. frame.stet fits it to a block. A link holds only the block, border, dials and seeds, so a change here can alter the pictures that old links show. If old_links.tests fails, keep its fingerprints, and give the new pictures a new kind of link.
-- studio.stet has the design and its history, keeping.stet the saved design and links, and kept.stet the kept prints. moves.stet says what each kind of step does to the saved design, with its claims. tour.stet has what's on show, and ui/ has the views.
-- Nothing goes on paper but `Printout`, in ui/sheets.stet.
-
-It uses Stet's look, icons, tabs, dialog, toasts, tooltips, shortcuts, undo and zoomable. The dials are its own, since Stet has no knob, and each has a plain slider behind it. The strip of stages is buttons and not tabs, because none is selected while you compose. The common sizes are a plain select and not a combobox, since there are only six. The inks aren't in a sortable list, because their order isn't yours to choose. The kept prints are a plain list and not a data table, since they have one order and no columns to sort or filter.
+The page uses Stet's look, icons, tabs, dialog, toasts, tooltips, shortcuts, undo and zoomable. The dials are its own, since Stet has no knob. The strip of stages isn't tabs, because none is selected while you compose. The six common sizes are too few for a combobox. The inks aren't a sortable list, because their order isn't yours to choose, and the kept prints aren't a data table, because they have one order and no columns.

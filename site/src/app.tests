@@ -1,8 +1,22 @@
 import test_tabs { css }
 import ./rules/block { extreme_blocks }
-import ./visits { open_on, open_studio }
+import ./visits { border_shown, open_on, open_studio, print_sheets }
 
 with test_tabs
+
+test "the example in README.md runs as it's shown" {
+  set_time_limit(120s)
+  tab = open_studio(
+    "/?print=150x100_border4_3-1-1-2_66-80-40-45-50-60-70-55-65-50-70-30-60-0-55_rings_fine_f4d58d-eba05f-c4574a-6b3a5b-1f2440_cream"
+  )
+
+  expect tab.is_visible("The finished print, 150 × 100 mm") and border_shown(tab) == "4"
+  print_sheets(tab)
+  expect tab.has_text(css(".instructions"), "Cut away all that's striped, about 6% of the block")
+  expect tab.has_text(css(".instructions"), "Roll Naples yellow over the 94% that's still raised.")
+  tab.set_printing(true)
+  expect tab.count(css(".leaf")) == 6
+}
 
 test "each step leads to the next, and each fits a phone" {
   set_time_limit(120s)
